@@ -1,0 +1,21 @@
+# Notes
+
+## Open questions about the spec
+- **When is a memory "established"?** We take it to be once a guest has said it, or once you have
+  lived it yourself. If an action would contradict a guest who is still on the doorstep, that guest
+  lets themselves in and says their piece, and then the action is refused.
+- **What "contradicts" a memory?** We take it to be an action that makes a true memory false, or
+  that leaves no way for the memories to come true. So there's no unhappy ending, and no undo.
+- **"Typed" or "single keys"?** Both. Keys are read one at a time into a command line, and a few
+  act at once.
+
+## Rules that must always hold
+1. Every party can be finished, by the commands that it was built from.
+2. Nothing I'm allowed to do leaves me stuck.
+3. If I contradict a memory, I'm refused, the memory is quoted, and no object changes. A memory that
+   has come true stays true.
+4. Each object has one continuous history. It's made from what it was before, and nothing happens to
+   it once I've given it away.
+5. What I change on one evening carries forward to the later ones, and never back.
+6. The story ends happily when every gift has an origin and every memory has come true, and not
+   before. A gift can't be its own origin.
