@@ -1,0 +1,14 @@
+test "a room or an evening can be named with or without a verb" {
+  expect parse(each("kitchen", "go kitchen", "  Go to the KITCHEN. ")) == :walk(:kitchen)
+  expect parse(each("wed", "wednesday", "go to Wednesday")) == :travel(:wednesday)
+  expect parse("go back to the party") == :travel(:saturday)
+}
+
+test "an empty line looks around" { expect parse(each("", "  ", "the")) == :look }
+
+test "what isn't understood gets advice" {
+  expect parse(each("go", "go mars", "north")) == :unclear(where_to)
+  expect parse("juggle") == :unclear("You don't know how to “juggle”. Try “help”.")
+}
+
+test "any line can be parsed" (line: Text) { _ = parse(line) }

@@ -1,0 +1,20 @@
+// When and where the story happens.
+
+// The party, and the three evenings after it.
+pub table Evening | title: Str  | weather: Str {
+  saturday        | "Saturday"  | "The party is in full swing."
+  monday          | "Monday"    | "Rain ticks on the windows. The balloons have begun to sag."
+  wednesday       | "Wednesday" | "A high wind is rattling the gate."
+  friday          | "Friday"    | "It's clear and still, and the week is nearly used up."
+}
+
+// How many evenings after the party this one is.
+pub fn Evening.number(self) -> Size { Int(self) }
+
+pub table Room | description: Str {
+  hall         | "Coats, a stone floor, and one bare picture hook."
+  parlour      | "Bunting, a small fire, and the good armchair."
+  kitchen      | "The oven is warm, and every cup is dirty."
+  study        | "More of a workshop, really. The bench is scarred with hobbies."
+  garden       | "A pear tree, a pond, a flower bed and a home-made kiln."
+}

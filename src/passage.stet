@@ -1,0 +1,5 @@
+// A paragraph of the story. Its voice decides how it's drawn.
+
+pub type Voice = narrator | typed | heading | aside
+
+pub data Passage { voice: Voice, text: Text }

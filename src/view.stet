@@ -1,0 +1,87 @@
+// What the screen shows, and what each key does.
+import extra/term_ui as ui
+import extra/tui { Run, Style }
+import ./game { Game }
+import ./house { Evening }
+import ./passage { Passage, Voice }
+
+pub data App { game: Game, draft: Text = "", earlier_lines: List<Text> = [] }
+
+const faint = Style { dim: true }
+
+table evening_color(evening: Evening) -> tui.Color {
+  :saturday  => :magenta
+  :monday    => :blue
+  :wednesday => :cyan
+  :friday    => :yellow
+}
+
+table voice_style(voice: Voice) -> Style {
+  :narrator => Style {}
+  :typed    => Style { dim: true }
+  :heading  => Style { bold: true }
+  :aside    => Style { italic: true }
+}
+
+// This runs again after every key, so the state changes only inside a handler.
+pub fn show(edit app: App) {
+  ui.intercept_keys(event => {
+    match event {
+      :key(:tab, :plain) => step_evening(edit app, 1)
+      :key(:tab, :shift) => step_evening(edit app, -1)
+      else => return false
+    }
+
+    true
+  })
+
+  evening_tabs(app.game.evening)
+  transcript(app.game)
+  command_line(edit app)
+  ui.label(" Tab next evening · PgUp/PgDn scroll · help · quit", style: faint)
+}
+
+fn submit(edit app: App, line: Str) {
+  app.game.enter(line)
+  ui.scroll_to("story", app.game.transcript.size)
+  if app.game.has_quit { ui.quit() }
+}
+
+fn step_evening(edit app: App, step: Int) {
+  next = Evening.all[(app.game.evening.number() + step).floor_mod(Evening.all.size)]
+  submit(edit app, next.name)
+}
+
+fn evening_tabs(current: Evening) {
+  ui.styled_text(
+    runs: Evening.all.map(evening => Run {
+      text: if evening == :saturday { " Saturday's party " } else { " {evening.title} " },
+      style: Style { color: evening_color(evening), reverse: evening == current },
+    }),
+    wraps: false,
+  )
+}
+
+fn transcript(game: Game) {
+  ui.row(padding: (1, 0), () => {
+    ui.scroll_list("story", game.transcript.size, follows_end: true, takes_focus: false, at => {
+      passage(game.transcript[at])
+    })
+  })
+}
+
+fn passage(shown: Passage) {
+  text = if shown.voice == :typed { "\n> {shown.text}" } else { shown.text }
+  ui.text(text, style: voice_style(shown.voice))
+}
+
+fn command_line(edit app: App) {
+  ui.row(() => {
+    ui.label(" > ", style: Style { color: evening_color(app.game.evening), bold: true })
+    if ui.text_input("command", edit app.draft, history: app.earlier_lines) {
+      line = replace(edit app.draft, "")
+      if not line.is_blank() { app.earlier_lines.push(line) }
+      submit(edit app, line)
+    }
+  })
+}
