@@ -1,0 +1,140 @@
+// The life of one object through the week.
+//
+// It's stored once, and each evening's view of the object is read from it. That's why a change
+// carries forward, and why two evenings can't disagree.
+import ./forms { Form }
+import ./house { Evening, Guest, Room }
+
+pub type Spot = pockets | room(Room)
+
+// What can't be taken back: turning an object into something else, or giving it away.
+pub type Deed = make(Form) | give(Guest)
+
+// A stretch of an object's life, which a deed begins.
+pub data Stage {
+  since: Evening,
+  form: Form,
+  ripe_from: Size,  // an evening's number, which may be after the week is over
+  owner: Guest? = none,
+}
+
+pub fn Stage.is_ripe(self, evening: Evening) -> Bool { @ripe_from <= evening.number() }
+
+pub fn Stage.deed(self) -> Deed {
+  if @owner is some(guest) { :give(guest) } else { :make(@form) }
+}
+
+pub type Obstacle =
+  | given_away(Guest)
+  | wrong_form
+  | unripe
+  | fixed_in_place
+  | later_deed(Stage)  // The object already has a future, which this would contradict.
+
+// One stage can follow another only if the object is still yours, and it's ready by then. It's
+// either given away as it is, or made into something by that thing's recipe.
+spec fn follows(earlier: Stage, later: Stage) -> Bool {
+  earlier.owner is none
+    and earlier.since.number() <= later.since.number()
+    and earlier.ripe_from <= later.since.number()
+    and if later.owner is none {
+      later.form.source() == earlier.form
+        and later.ripe_from == later.since.number() + later.form.wait
+    } else {
+      later.form == earlier.form and earlier.form.kind != :fixture
+    }
+}
+
+pub type History {
+  pub readonly stages: List<Stage>,
+  pub readonly first_spot: Spot,
+  // Where the object was last put on each evening, if it was touched then.
+  pub readonly moves: [Spot?; 4] = [none; 4],
+}
+  claim @stages.size > 0 and @stages[0].since == :saturday
+  claim every at in 1..@stages.size { follows(@stages[at - 1], @stages[at]) }
+
+pub fn History.new(form: Form, spot: Spot) -> History {
+  History { stages: [Stage { since: :saturday, form, ripe_from: 0 }], first_spot: spot }
+}
+
+pub fn History.latest(self) -> Stage { @stages[@stages.size - 1] }
+
+// What the object is at the end of this evening.
+pub fn History.stage_on(self, evening: Evening) -> Stage {
+  @stages.last_where(stage => stage.since.number() <= evening.number())
+    else panic("every history begins on Saturday")
+}
+
+// Where the object is at the end of this evening, or none if a guest has it.
+pub fn History.spot_on(self, evening: Evening) -> Spot? {
+  if @stage_on(evening).owner is not none { return none }
+  for number in reverse 0..=evening.number() {
+    if @moves[number] is some(spot) { return spot }
+  }
+
+  @first_spot
+}
+
+fn History.obstacle_to(self, evening: Evening, deed: Deed) -> Obstacle? {
+  stage = @stage_on(evening)
+  if stage.owner is some(guest) { return :given_away(guest) }
+  match deed {
+    :make(form) => if form.source() != stage.form { return :wrong_form }
+    :give(_) => if stage.form.kind == :fixture { return :fixed_in_place }
+  }
+
+  if not stage.is_ripe(evening) { return :unripe }
+  @stages
+    .first_where(later => later.since.number() > evening.number())
+    .map(later => :later_deed(later))
+}
+
+pub fn History.record(edit self, evening: Evening, deed: Deed) {
+  claim if fails { identical(self, old self) }
+
+  // The past is kept, and the deed is added to it.
+  claim if succeeds { @stages == old @stages + [@latest()] }
+  claim if succeeds { @latest().since == evening and @latest().deed() == deed }
+
+  // The change shows on this evening and on every later one, and on no earlier one.
+  claim every other: Evening {
+    if other.number() < evening.number() {
+      @stage_on(other) == (old self).stage_on(other)
+        and @spot_on(other) == (old self).spot_on(other)
+    } else if succeeds {
+      @stage_on(other) == @latest()
+    } else {
+      true
+    }
+  }
+
+  if @obstacle_to(evening, deed) is some(obstacle) { fail obstacle }
+  for number in evening.number()..@moves.size { @moves[number] = none }
+  match deed {
+    :give(guest) => @stages.push(Stage { ..@latest(), since: evening, owner: guest })
+    :make(form) => {
+      @stages.push(Stage { since: evening, form, ripe_from: evening.number() + form.wait })
+      @moves[evening.number()] = if form.kind == :fixture {
+        :room(form.recipe().room)
+      } else {
+        :pockets
+      }
+    }
+  }
+}
+
+// Picks the object up or puts it down. It stays there until the next evening that it's touched.
+pub fn History.move(edit self, evening: Evening, spot: Spot) {
+  claim if fails { identical(self, old self) }
+  claim @stages == old @stages
+  claim if succeeds { @spot_on(evening) == spot }
+  claim every other: Evening {
+    if other.number() < evening.number() { @spot_on(other) == (old self).spot_on(other) }
+  }
+
+  stage = @stage_on(evening)
+  if stage.owner is some(guest) { fail Obstacle.given_away(guest) }
+  if stage.form.kind == :fixture { fail Obstacle.fixed_in_place }
+  @moves[evening.number()] = spot
+}
