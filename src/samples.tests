@@ -2,6 +2,7 @@
 import ./forms { Form }
 import ./history { History }
 import ./house { Evening, Guest, Room }
+import ./memory { Fact, Memory }
 import ./week { Act, ThingId, Week }
 
 // A week in which these things lie in the study.
@@ -19,4 +20,8 @@ pub fn give(evening: Evening, thing: ThingId, guest: Guest) -> Act {
 
 pub fn leave(evening: Evening, thing: ThingId, room: Room) -> Act {
   Act { evening, thing, change: :move(:room(room)) }
+}
+
+pub fn memory(guest: Guest, evening: Evening, thing: ThingId, form: Form, fact: Fact) -> Memory {
+  Memory { guest, evening, thing, form, fact }
 }
