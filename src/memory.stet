@@ -13,19 +13,23 @@ pub data Memory { guest: Guest, evening: Evening, thing: ThingId, form: Form, fa
   // A gift comes from an object that's listed before it, so no gift is its own origin.
   where if fact is :brought(gift) { thing < gift } else { true }
 
+// A memory of an object that the week doesn't have is never true.
 pub fn Memory.is_true(self, week: Week) -> Bool {
+  claim never panics
+
   // A gift is the very object that its bringer was handed, in the form that it had then.
   claim if result and @fact is :brought(gift) {
     spec last = week.things[@thing].latest()
     gift != @thing and last.owner == @guest and last.form == week.things[gift].stages[0].form
   }
 
-  thing = week.things[@thing]
+  thing = week.things.get(@thing) else return false
   last = thing.latest()
   was_handed_over = last.owner == @guest and last.since == @evening and last.form == @form
   match @fact {
     :received => was_handed_over
-    :brought(gift) => was_handed_over and week.things[gift].stages[0].form == @form
+    :brought(gift) =>
+      was_handed_over and week.things.get(gift) is some(twin) and twin.stages[0].form == @form
     :watched =>
       thing.stages[1..].any(stage => stage.since == @evening and stage.deed() == :make(@form))
     :found(room) => {

@@ -3,6 +3,7 @@ import ./forms { Form }
 import ./history { History }
 import ./house { Evening, Guest, Room }
 import ./memory { Fact, Memory }
+import ./story { Story }
 import ./week { Act, ThingId, Week }
 
 // A week in which these things lie in the study.
@@ -24,4 +25,24 @@ pub fn leave(evening: Evening, thing: ThingId, room: Room) -> Act {
 
 pub fn memory(guest: Guest, evening: Evening, thing: ThingId, form: Form, fact: Fact) -> Memory {
   Memory { guest, evening, thing, form, fact }
+}
+
+// The things in `sample_story`.
+pub const wool = 0
+pub const sticks = 1
+pub const gift_needles = 2
+pub const penknife = 3
+pub const paper = 4
+
+pub const scarf_thanks = memory(:ada, :monday, wool, :scarf, :received)
+pub const needles_origin = memory(:otto, :friday, sticks, :needles, :brought(gift_needles))
+pub const whittling = memory(:otto, :wednesday, sticks, :needles, :watched)
+pub const boat_sighting = memory(:jun, :wednesday, paper, :boat, :found(:garden))
+
+// Ada's scarf has to be knitted with needles that won't be whittled until two days later.
+pub fn sample_story() -> Story {
+  var week = week_of([:wool, :sticks, :needles, :penknife, :paper])
+  week.things[gift_needles] = History.new(:needles, :pockets)
+  Story.new(week, [scarf_thanks, needles_origin, whittling, boat_sighting])
+    else panic("the sample can be finished")
 }

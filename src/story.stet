@@ -1,0 +1,116 @@
+// The rules of the game: which acts the memories allow, who has arrived, and when it's over.
+import ./house { Guest }
+import ./memory { Memory }
+import ./planner
+import ./week { Act, Hitch, ThingId, Week }
+
+pub type Story {
+  pub readonly week: Week,
+  // Every memory, heard or not. Guests come to the door in the order of their first memories.
+  pub readonly memories: List<Memory>,
+  pub readonly arrived: List<Guest> = [],
+}
+  // The player is never stuck.
+  claim planner.can_come_true(@week, @memories)
+
+// Returns none if the memories can't all come true.
+pub fn Story.new(take week: Week, take memories: List<Memory>) -> Story? {
+  if not planner.can_come_true(week, memories) { return none }
+  Story { week, memories }
+}
+
+pub fn Story.heard(self) -> List<Memory> { @memories.filter(memory => @arrived.has(memory.guest)) }
+
+fn Story.unheard(self) -> List<Memory> {
+  @memories.filter(memory => not @arrived.has(memory.guest))
+}
+
+pub fn Story.at_the_door(self) -> Guest? { @unheard().first()?.guest }
+
+pub fn Story.answer_door(edit self) {
+  if @at_the_door() is some(guest) { @arrived.push(guest) }
+}
+
+// If the object is a gift from the future, the memory that says where it came from.
+pub fn Story.origin_of(self, gift: ThingId) -> Memory? {
+  @memories.first_where(memory => memory.fact == :brought(gift))
+}
+
+// False for a gift whose bringer is still outside.
+pub fn Story.has_appeared(self, thing: ThingId) -> Bool {
+  origin = @origin_of(thing) else return true
+  @arrived.has(origin.guest)
+}
+
+pub fn Story.is_happy(self) -> Bool {
+  claim result == every memory in @memories { @arrived.has(memory.guest) and memory.is_true(@week) }
+
+  // Every gift is another of the house's objects, which was handed to the guest who brought it.
+  claim every memory in @memories {
+    if result and memory.fact is :brought(gift) {
+      spec last = @week.things[memory.thing].latest()
+      memory.thing < gift
+        and last.owner == memory.guest
+        and last.form == @week.things[gift].stages[0].form
+    }
+  }
+
+  @memories.all(memory => @arrived.has(memory.guest) and memory.is_true(@week))
+}
+
+pub type Outcome =
+  | done
+  | impossible(Hitch)
+  | contradicts(List<Memory>)
+  | circular(Memory)  // It would pass a gift off as its own origin.
+
+// The memory that the player is trying to satisfy by handing a gift back to its bringer.
+fn Story.circle_closed_by(self, act: Act) -> Memory? {
+  origin = try @origin_of(act.thing)
+  is_handed_back = act.evening == origin.evening and act.change == origin.final_change()
+  if is_handed_back and not origin.is_true(@week) { origin } else { none }
+}
+
+// The memories that stand in the way of changing the week to `next`.
+fn Story.contradicted_by(self, next: Week) -> List<Memory> {
+  claim result.is_empty()
+    == (planner.can_come_true(next, @memories) and every memory in @memories {
+      if memory.is_true(@week) { memory.is_true(next) }
+    })
+
+  claim every memory in result { @memories.has(memory) }
+
+  undone = @memories.filter(memory => memory.is_true(@week) and not memory.is_true(next))
+  if not undone.is_empty() { return undone }
+  if planner.can_come_true(next, @memories) { return [] }
+
+  // A guest only has to come in early if what's been heard isn't reason enough.
+  heard = @heard()
+  planner.to_blame(next, if planner.can_come_true(next, heard) { @memories } else { heard })
+}
+
+// Does the act if the memories allow it. A guest who objects comes in, if they're still outside.
+pub fn Story.attempt(edit self, act: Act) -> Outcome {
+  claim @memories == old @memories
+  claim if result == :done { @week == (old @week).after(act) } else { @week == old @week }
+  claim every memory in @memories {
+    if memory.is_true(old @week) { memory.is_true(@week) }
+  }
+
+  // A refusal always has something to quote, and the player has heard it.
+  claim if result is :contradicts(quoted) {
+    not quoted.is_empty()
+      and every memory in quoted { @memories.has(memory) and @arrived.has(memory.guest) }
+  }
+
+  next = @week.after(act) catch hitch { return :impossible(hitch) }
+  if @circle_closed_by(act) is some(origin) { return :circular(origin) }
+  quoted = @contradicted_by(next)
+  if quoted.is_empty() {
+    @week = next
+    return :done
+  }
+
+  for memory in quoted { @arrived.push_unique(memory.guest) }
+  :contradicts(quoted)
+}

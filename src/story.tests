@@ -1,0 +1,66 @@
+import ./house { Evening }
+import ./samples {
+  boat_sighting, gift_needles, give, leave, make, needles_origin, paper, sample_story, scarf_thanks,
+  sticks, week_of, whittling, wool,
+}
+
+fn story_after(guests: Int, acts: [Act]) -> Story {
+  var story = sample_story()
+  for _ in 0..guests { story.answer_door() }
+  for act in acts { expect story.attempt(act) == :done }
+  story
+}
+
+const solution = [
+  make(:saturday, wool, :scarf),
+  give(:monday, wool, :ada),
+  make(:wednesday, sticks, :needles),
+  give(:friday, sticks, :otto),
+  make(:monday, paper, :boat),
+  leave(:monday, paper, :garden),
+]
+
+test "the story is happy once everyone has come and everything is true, and not before" {
+  guests = each(0..=4)
+  done = each(0..=solution.size)
+  expect story_after(guests, solution[..done]).is_happy() == (guests >= 3 and done == solution.size)
+}
+
+test "guests arrive in order, and a gift comes with its bringer" {
+  expect story_after(1, []).heard() == [scarf_thanks]
+  expect not story_after(1, []).has_appeared(gift_needles)
+  expect story_after(2, []).has_appeared(gift_needles)
+  expect story_after(3, []).arrived == [:ada, :otto, :jun]
+}
+
+test "the scarf can't become mittens, or go to the wrong guest, or be given on the wrong evening" {
+  expect story_after(3, []).attempt(make(:saturday, wool, :mittens)) == :contradicts([scarf_thanks])
+  expect story_after(3, []).attempt(make(:wednesday, wool, :scarf)) == :contradicts([scarf_thanks])
+  var story = story_after(3, solution[..1])
+  expect story.attempt(each(give(:monday, wool, :otto), give(:friday, wool, :ada)))
+    == :contradicts([scarf_thanks])
+}
+
+test "a guest who's still outside comes in to object" {
+  var story = story_after(1, [])
+  expect story.attempt(give(:monday, paper, :ada)) == :contradicts([boat_sighting])
+  expect story.arrived == [:ada, :jun] and story.at_the_door() == :otto
+  expect story.attempt(make(:saturday, sticks, :needles)) == :contradicts([whittling])
+  expect story.at_the_door() is none
+}
+
+test "what a guest found can't be moved until after they've seen it" {
+  var story = story_after(3, solution)
+  evening = each(Evening.monday, Evening.wednesday)
+  expect story.attempt(leave(evening, paper, :hall)) == :contradicts([boat_sighting])
+  expect story.attempt(leave(:friday, paper, :hall)) == :done
+}
+
+test "a gift can't be handed back as its own origin" {
+  expect story_after(3, solution[..2]).attempt(give(:friday, gift_needles, :otto))
+    == :circular(needles_origin)
+}
+
+test "a story that can't be finished isn't started" {
+  expect Story.new(week_of([:wool]), [scarf_thanks]) is none
+}
