@@ -68,7 +68,8 @@ pub type Outcome =
 fn Story.circle_closed_by(self, act: Act) -> Memory? {
   origin = try @origin_of(act.thing)
   is_handed_back = act.evening == origin.evening and act.change == origin.final_change()
-  if is_handed_back and not origin.is_true(@week) { origin } else { none }
+  is_unchanged = @week.things[act.thing].stage_on(act.evening).form == origin.form
+  if is_handed_back and is_unchanged and not origin.is_true(@week) { origin } else { none }
 }
 
 // The memories that stand in the way of changing the week to `next`.
