@@ -1,7 +1,7 @@
-import ./samples { give, leave, make, memory, week_of }
+import ./samples { give, leave, make, remembers, week_of }
 
 test "thanks come true only for the right thing, guest and evening" {
-  thanks = memory(:ada, :monday, 0, :scarf, :received)
+  thanks = remembers(:ada, :monday, 0, :scarf, :received)
   form = each(Form.scarf, Form.mittens)
   guest = each(Guest.ada, Guest.otto)
   evening = each(Evening.all)
@@ -12,14 +12,14 @@ test "thanks come true only for the right thing, guest and evening" {
 }
 
 test "a gift gets its origin from the object that you make, and not from itself" {
-  gift = memory(:otto, :friday, 0, :boat, :brought(1))
+  gift = remembers(:otto, :friday, 0, :boat, :brought(1))
   week = week_of([:paper, :boat])
   expect not gift.is_true(week.after(give(:friday, 1, :otto)))
   expect gift.is_true(week.after(make(:monday, 0, :boat)).after(give(:friday, 0, :otto)))
 }
 
 test "what a guest watched has to happen on that evening, and outlasts what follows" {
-  crash = memory(:otto, :monday, 0, :broken_vase, :watched)
+  crash = remembers(:otto, :monday, 0, :broken_vase, :watched)
   evening = each(Evening.all)
   week = week_of([:vase, :glue])
     .after(make(evening, 0, :broken_vase))
@@ -28,7 +28,7 @@ test "what a guest watched has to happen on that evening, and outlasts what foll
 }
 
 test "what a guest found may have been left earlier, but has to be ready" {
-  sight = memory(:otto, :wednesday, 0, :kite, :found(:hall))
+  sight = remembers(:otto, :wednesday, 0, :kite, :found(:hall))
   evening = each(Evening.all)
   week = week_of([:paper, :glue]).after(make(evening, 0, :kite))
   expect not sight.is_true(week)

@@ -23,7 +23,7 @@ pub fn leave(evening: Evening, thing: ThingId, room: Room) -> Act {
   Act { evening, thing, change: :move(:room(room)) }
 }
 
-pub fn memory(guest: Guest, evening: Evening, thing: ThingId, form: Form, fact: Fact) -> Memory {
+pub fn remembers(guest: Guest, evening: Evening, thing: ThingId, form: Form, fact: Fact) -> Memory {
   Memory { guest, evening, thing, form, fact }
 }
 
@@ -34,10 +34,10 @@ pub const gift_needles = 2
 pub const penknife = 3
 pub const paper = 4
 
-pub const scarf_thanks = memory(:ada, :monday, wool, :scarf, :received)
-pub const needles_origin = memory(:otto, :friday, sticks, :needles, :brought(gift_needles))
-pub const whittling = memory(:otto, :wednesday, sticks, :needles, :watched)
-pub const boat_sighting = memory(:jun, :wednesday, paper, :boat, :found(:garden))
+pub const scarf_thanks = remembers(:ada, :monday, wool, :scarf, :received)
+pub const needles_origin = remembers(:otto, :friday, sticks, :needles, :brought(gift_needles))
+pub const whittling = remembers(:otto, :wednesday, sticks, :needles, :watched)
+pub const boat_sighting = remembers(:jun, :wednesday, paper, :boat, :found(:garden))
 
 // Ada's scarf has to be knitted with needles that won't be whittled until two days later.
 pub fn sample_story() -> Story {
