@@ -1,15 +1,38 @@
 // Turns a typed line into a command. It knows words, but not what's in the house.
 import ./house { Evening, Room }
 
+// The words that name an object. There's at least one.
+pub type Words = List<Text>
+
 pub type Command =
   | walk(Room)
   | travel(Evening)
+  | pick_up(Words)
+  | pick_up_all
+  | drop(Words)
   | look
+  | inventory
   | help
   | quit
   | unclear(Text)  // with what to tell the player
 
 const fillers = ["the", "a", "an", "some", "please"]
+
+table usual_word(word: Str) -> Str? {
+  "knife"                 => "penknife"
+  "paintbrush"            => "brush"
+  "yarn"                  => "wool"
+  "needle"                => "needles"
+  "stick"                 => "sticks"
+  "bulb"                  => "bulbs"
+  "tulip" or "flowers"    => "tulips"
+  "bread"                 => "loaf"
+  "pot"                   => "teapot"
+  "picture" or "painting" => "portrait"
+  "parlor" or "lounge"    => "parlour"
+  "outside"               => "garden"
+  else                    => none
+}
 
 // The line's words in lower case, without articles or punctuation.
 pub fn words_of(line: Str) -> List<Text> {
@@ -17,6 +40,7 @@ pub fn words_of(line: Str) -> List<Text> {
     .replace("’", "'")
     .words()
     .map(word => Text(word.trim_chars(ascii_set(".,!?;\""))))
+    .map(word => Text(usual_word(word) else word))
     .filter(word => not word.is_empty() and not fillers.has(word))
 }
 
@@ -25,18 +49,10 @@ fn evening_named(word: Str) -> Evening? {
   Evening.all.first_where(evening => word.size >= 3 and evening.name.starts_with(word))
 }
 
-fn room_named(word: Str) -> Room? {
-  match word {
-    "parlor" | "lounge" => :parlour
-    "outside" => :garden
-    else => Room.from_name(word)
-  }
-}
-
 fn parse_destination(words: [Text]) -> Command? {
   for word in words {
     if evening_named(word) is some(evening) { return :travel(evening) }
-    if room_named(word) is some(room) { return :walk(room) }
+    if Room.from_name(word) is some(room) { return :walk(room) }
   }
 
   none
@@ -44,14 +60,31 @@ fn parse_destination(words: [Text]) -> Command? {
 
 const where_to = "Name a room (hall, parlour, kitchen, study, garden) or an evening (party, Monday, Wednesday, Friday)."
 
+// The words of an object's name, without the "up" of "pick up" or the "down" of "put down".
+fn object_of(verb: Str, words: [Text]) -> Words {
+  name = words.filter(word => word[..] is not "up" | "down")
+  if name.is_empty() { fail Unclear { advice: "What do you want to {verb}?" } }
+  name
+}
+
+type Unclear { advice: Text }
+
 pub fn parse(line: Str) -> Command {
-  words = words_of(line)
+  parse_words(words_of(line)) catch e { :unclear(e.advice) }
+}
+
+fn parse_words(words: [Text]) -> Command {
   verb = words.first() else return :look
   rest = words[1..]
   match verb[..] {
     "go" | "walk" | "enter" | "visit" | "travel" => parse_destination(rest) else :unclear(where_to)
     "n" | "s" | "e" | "w" | "north" | "south" | "east" | "west" => :unclear(where_to)
+    "take" | "get" if rest is ["all" | "everything"] => :pick_up_all
+    "take" | "get" => :pick_up(object_of(verb, rest))
+    "pick" if rest.has("up") => :pick_up(object_of("pick up", rest))
+    "drop" | "put" | "leave" => :drop(object_of(verb, rest))
     "look" | "l" => :look
+    "inventory" | "i" | "pockets" => :inventory
     "help" => :help
     "quit" | "exit" => :quit
     else =>

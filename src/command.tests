@@ -12,3 +12,10 @@ test "what isn't understood gets advice" {
 }
 
 test "any line can be parsed" (line: Text) { _ = parse(line) }
+
+test "objects are named by their usual words" {
+  expect parse(each("take knife", "pick up the penknife", "Pick the knife up!"))
+    == :pick_up(["penknife"])
+  expect parse("put down Otto’s spoon") == :drop(["otto's", "spoon"])
+  expect parse("take") == :unclear("What do you want to take?")
+}

@@ -1,23 +1,32 @@
 // Carries out typed commands, and tells the story. It knows nothing about the screen.
-import ./command
+import ./command { Command, Words }
+import ./history { Spot }
 import ./house { Evening, Room }
+import ./names { capitalized, is_or_are, series }
 import ./passage { Passage, Voice }
+import ./story { Story }
+import ./week { Act, Change, ThingId }
 
 pub type Game {
+  pub readonly story: Story,
   pub readonly evening: Evening = :saturday,
   pub readonly room: Room = :parlour,
   pub readonly transcript: List<Passage> = [],
   pub readonly has_quit: Bool = false,
 }
 
+// Why a command couldn't be tried.
+type Advice { text: Text }
+
 const help_lines = [
   "kitchen, garden… – walk to a room",
   "party, mon, wed, fri – visit an evening",
-  "look, help, quit",
+  "take wool, take all, drop wool",
+  "look, pockets, help, quit",
 ]
 
-pub fn Game.new() -> Game {
-  var game = Game {}
+pub fn Game.new(take story: Story) -> Game {
+  var game = Game { story }
   game.say(
     :narrator,
     "It's Saturday, it's your birthday, and nobody has come. Then the bell rings.",
@@ -29,16 +38,24 @@ fn Game.say(edit self, voice: Voice, text: Str) { @transcript.push(Passage { voi
 
 pub fn Game.enter(edit self, line: Str) {
   @say(:typed, line)
-  match command.parse(line) {
+  @obey(command.parse(line)) catch advice { @say(:aside, advice.text) }
+}
+
+fn Game.obey(edit self, order: Command) {
+  match order {
     :walk(room) => {
       @room = room
       @look()
     }
     :travel(evening) => @travel(evening)
+    :pick_up(words) => @pick_up(@find(words, [Spot.room(@room)]))
+    :pick_up_all => @pick_up_all()
+    :drop(words) => @drop(@find(words, [Spot.pockets]))
     :look => @look()
+    :inventory => @say(:narrator, "You have {@list(:pockets) else "nothing in your pockets"}.")
     :help => for help in help_lines { @say(:aside, help) }
     :quit => @has_quit = true
-    :unclear(advice) => @say(:aside, advice)
+    :unclear(text) => fail Advice { text }
   }
 }
 
@@ -49,6 +66,66 @@ fn Game.travel(edit self, evening: Evening) {
 }
 
 fn Game.look(edit self) {
-  @say(:heading, "The {@room.name}, {@evening.title}")
-  @say(:narrator, @room.description)
+  seen = if @list(:room(@room)) is some(things) { " You can see {things}." } else { "" }
+  @say(:narrator, "{@room.description}{seen}")
+}
+
+fn Game.name(self, thing: ThingId) -> Text { names.name_on(@story, thing, @evening) }
+
+fn Game.list(self, spot: Spot) -> Text? {
+  things = @story.things_at(@evening, spot)
+  if things.is_empty() { none } else { series(things.map(thing => @name(thing))) }
+}
+
+fn Game.is_at(self, thing: ThingId, spots: [Spot]) -> Bool {
+  @story.week.things[thing].spot_on(@evening) is some(spot) and spots.has(spot)
+}
+
+fn Game.where_is(self, thing: ThingId) -> Text {
+  name = @name(thing)
+  "{capitalized(name)} {is_or_are(name)} {names.whereabouts(@story, thing, @evening)}."
+}
+
+// The one object that the words mean, which has to be in one of these spots.
+fn Game.find(self, words: Words, spots: [Spot]) -> ThingId {
+  named = names.matches(@story, words, @evening)
+  if named.is_empty() {
+    fail Advice { text: "You can't find any {words.join(" ")} in the house on {@evening.title}." }
+  }
+
+  @choose(named, spots)
+}
+
+fn Game.choose(self, candidates: [ThingId], spots: [Spot]) -> ThingId {
+  near = candidates.filter(thing => @is_at(thing, spots))
+  if near is [thing] { return thing }
+  if near.is_empty() {
+    fail Advice { text: candidates.map(thing => @where_is(thing)).join(" ") }
+  }
+
+  choices = series(near.map(thing => @name(thing)), "or")
+  fail Advice {
+    text: "Which do you mean, {choices}? A gift is “old”, and what you've made is “new”.",
+  }
+}
+
+fn Game.pick_up(edit self, thing: ThingId) {
+  @attempt(thing, :move(:pockets), "You take {@name(thing)}.")
+}
+
+fn Game.pick_up_all(edit self) {
+  loose = @story.things_at(@evening, :room(@room))
+    .filter(thing => @story.week.things[thing].stage_on(@evening).form.kind != :fixture)
+  if loose.is_empty() { fail Advice { text: "There's nothing here to take." } }
+  for thing in loose { @pick_up(thing) }
+}
+
+fn Game.drop(edit self, thing: ThingId) {
+  @attempt(thing, :move(:room(@room)), "You leave {@name(thing)} in the {@room.name}.")
+}
+
+// Makes the change if the story allows it, and says how it went.
+fn Game.attempt(edit self, thing: ThingId, change: Change, telling: Str) {
+  outcome = @story.attempt(Act { evening: @evening, thing, change })
+  @say(:narrator, if outcome == :done { telling } else { "You can't." })
 }

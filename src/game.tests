@@ -1,6 +1,40 @@
+import ./samples { sample_story }
+
+// The sample party after these commands, which are separated by commas.
+fn played(commands: Str) -> Game {
+  var game = Game.new(sample_story())
+  for line in commands.split(',') { game.enter(line) }
+  game
+}
+
+// What the last of the commands is answered with, a passage to a line.
+fn answer_to(commands: Str) -> Text {
+  transcript = played(commands).transcript
+  typed =
+    transcript.find_last_where(passage => passage.voice == :typed) else panic("nothing was typed")
+  transcript[typed + 1..].map(passage => passage.text).join("\n")
+}
+
 test "you stay in the same room as the evenings change" {
-  var game = Game.new()
-  game.enter("garden")
-  game.enter("friday")
+  game = played("garden, friday")
   expect game.room == :garden and game.evening == :friday
+}
+
+test "what you pick up is in your pockets on later evenings, and not on earlier ones" {
+  expect answer_to("mon, study, take wool, take paper, fri, pockets")
+    == "You have the wool and the paper."
+  expect answer_to("mon, study, take wool, party, pockets") == "You have nothing in your pockets."
+}
+
+test "what you leave in a room is there on later evenings" {
+  expect answer_to("study, take all, hall, drop wool, wed, look").ends_with("You can see the wool.")
+}
+
+test "you're told where something is if you can't reach it" {
+  expect answer_to(each("take sticks", "study, drop sticks")) == "The sticks are in the study."
+  expect answer_to("take all") == "There's nothing here to take."
+}
+
+test "a gift isn't in the house until its bringer is" {
+  expect answer_to("drop needles") == "You can't find any needles in the house on Saturday."
 }

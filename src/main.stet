@@ -5,10 +5,19 @@ import screen_io { ScreenIo }
 import terminal
 import extra/term_ui as ui
 import ./game { Game }
+import ./party
+import ./story { Story }
 import ./view { App }
 
 // A typed story at a birthday party where the guests arrive from next week.
-data Options is cli.Cli {}
+data Options {
+  party: party.Seed?,  // play this party, and not a random one
+}
+
+Options is cli.Cli { party as "-p --party NUMBER" }
+
+// Random parties have short numbers, so that they're easy to note down and play again.
+const random_parties = 100_000
 
 // How long the program has to finish after a signal such as SIGTERM.
 const time_to_stop = 5s
@@ -27,8 +36,11 @@ fn run_on_screen(edit app: App) -> ui.Ending {
 }
 
 fn main() -> u8 {
-  _ = cli.read<Options>("guests") catch e { return cli.report(e) }
-  var app = App { game: Game.new() }
+  options = cli.read<Options>("guests") catch e { return cli.report(e) }
+  seed = options.party else party.Seed(Random.below(random_parties))
+  generated = party.generate(seed)
+  story = Story.new(generated.week, generated.memories) else panic("it was rehearsed")
+  var app = App { game: Game.new(story), seed }
   ending = run_on_screen(edit app) catch e {
     return io.report(1, "guests: can't use the terminal: {e}")
   }

@@ -1,5 +1,6 @@
 // The rules of the game: which acts the memories allow, who has arrived, and when it's over.
-import ./house { Guest }
+import ./history { Spot }
+import ./house { Evening, Guest }
 import ./memory { Memory }
 import ./planner
 import ./week { Act, Hitch, ThingId, Week }
@@ -114,4 +115,9 @@ pub fn Story.attempt(edit self, act: Act) -> Outcome {
 
   for memory in quoted { @arrived.push_unique(memory.guest) }
   :contradicts(quoted)
+}
+
+// The objects that are in this spot at the end of the evening.
+pub fn Story.things_at(self, evening: Evening, spot: Spot) -> List<ThingId> {
+  @week.ids().filter(thing => @has_appeared(thing) and @week.things[thing].spot_on(evening) == spot)
 }

@@ -1,4 +1,3 @@
-import ./house { Evening }
 import ./samples {
   boat_sighting, gift_needles, give, leave, make, needles_origin, paper, sample_story, scarf_thanks,
   sticks, week_of, whittling, wool,

@@ -2,10 +2,13 @@
 import extra/term_ui as ui
 import extra/tui { Run, Style }
 import ./game { Game }
-import ./house { Evening }
+import ./history { Spot }
+import ./house { Evening, Room }
+import ./names
+import ./party { Seed }
 import ./passage { Passage, Voice }
 
-pub data App { game: Game, draft: Text = "", earlier_lines: List<Text> = [] }
+pub data App { game: Game, seed: Seed, draft: Text = "", earlier_lines: List<Text> = [] }
 
 const faint = Style { dim: true }
 
@@ -35,7 +38,13 @@ pub fn show(edit app: App) {
     true
   })
 
-  evening_tabs(app.game.evening)
+  ui.row(() => {
+    evening_tabs(app.game.evening)
+    ui.spacer()
+    ui.label("party {app.seed} ", style: faint)
+  })
+
+  scene(app.game)
   transcript(app.game)
   command_line(edit app)
   ui.label(" Tab next evening · PgUp/PgDn scroll · help · quit", style: faint)
@@ -60,6 +69,36 @@ fn evening_tabs(current: Evening) {
     }),
     wraps: false,
   )
+}
+
+// The house as it stands this evening.
+fn scene(game: Game) {
+  accent = Style { color: evening_color(game.evening) }
+  ui.panel(
+    "The house on {game.evening.title}",
+    height: :fit,
+    padding: (1, 0),
+    border_style: accent,
+    () => {
+      ui.row(
+        gap: 1,
+        () => for room in Room.all {
+          ui.label(" {room.name} ", style: Style { ..accent, reverse: room == game.room })
+        },
+      )
+      contents(game, "Here", :room(game.room))
+      contents(game, "Pockets", :pockets)
+    },
+  )
+}
+
+fn contents(game: Game, title: Str, spot: Spot) {
+  labels = game.story.things_at(game.evening, spot)
+    .map(thing => Text(names.name_on(game.story, thing, game.evening).trim_prefix("the ")))
+  ui.row(() => {
+    ui.label(title, style: faint, width: :fixed(8))
+    ui.text(if labels.is_empty() { "–" } else { labels.join(", ") }, width: :fill)
+  })
 }
 
 fn transcript(game: Game) {

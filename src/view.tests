@@ -1,5 +1,7 @@
 // A Session runs the view with no terminal.
 
+import ./samples { sample_story }
+
 const shift_tab = "\x1b[Z"
 const up = "\x1b[A"
 
@@ -9,7 +11,7 @@ fn render(edit session: ui.Session, edit app: App) -> Text {
 
 // Returns the app, and the text on an 80 by 24 screen, after these keys are typed.
 fn after_typing(keys: Str) -> (App, Text) {
-  var app = App { game: Game.new() }, session = ui.Session.new((80, 24))
+  var app = App { game: Game.new(sample_story()), seed: 1 }, session = ui.Session.new((80, 24))
   session.send_keys(keys)
   screen = render(edit session, edit app)
   (app, screen)
@@ -28,3 +30,8 @@ test "Tab and Shift-Tab go round the evenings, and keep what's half typed" {
 }
 
 test "Up brings back the last command" { expect after_typing("study\r{up}").0.draft == "study" }
+
+test "the scene shows what's here and what you carry" {
+  (_, screen) = after_typing("study\rtake wool\r")
+  expect screen.contains("Here    sticks, penknife, paper") and screen.contains("Pockets wool")
+}

@@ -1,0 +1,79 @@
+// What objects are called, and which of them the player's words could mean.
+import ./forms { Form }
+import ./history { Spot }
+import ./house { Evening }
+import ./story { Story }
+import ./week { ThingId }
+
+pub fn is_plural(noun: Str) -> Bool { noun.ends_with("s") and noun != Form.canvas.noun }
+
+pub fn it_or_them(noun: Str) -> Str {
+  if is_plural(noun) { "them" } else { "it" }
+}
+
+pub fn is_or_are(noun: Str) -> Str {
+  if is_plural(noun) { "are" } else { "is" }
+}
+
+pub fn capitalized(text: Str) -> Text {
+  text.first_bytes(1).upper_ascii() + text[text.first_bytes(1).size..]
+}
+
+// Joins items as in "a, b and c".
+pub fn series(items: [Text], last_link: Str = "and") -> Text {
+  if items.size <= 1 { return items.join("") }
+  "{items[..items.size - 1].join(", ")} {last_link} {items[items.size - 1]}"
+}
+
+// "the kite", or "Otto's kite" for a gift, which may share the house with its younger self.
+pub fn with_article(story: Story, thing: ThingId, noun: Str) -> Text {
+  if story.origin_of(thing) is some(origin) {
+    "{origin.guest.title}'s {noun}"
+  } else {
+    "the {noun}"
+  }
+}
+
+fn noun_on(story: Story, thing: ThingId, evening: Evening) -> Text {
+  stage = story.week.things[thing].stage_on(evening)
+  if stage.is_ripe(evening) { stage.form.noun } else { stage.form.unripe_noun }
+}
+
+pub fn name_on(story: Story, thing: ThingId, evening: Evening) -> Text {
+  with_article(story, thing, noun_on(story, thing, evening))
+}
+
+pub fn whereabouts(story: Story, thing: ThingId, evening: Evening) -> Text {
+  life = story.week.things[thing]
+  if life.stage_on(evening).owner is some(guest) { return "with {guest.title}" }
+  place(life.spot_on(evening) else panic("only a guest takes things out of the house"))
+}
+
+pub fn place(spot: Spot) -> Text {
+  match spot {
+    :pockets => "in your pockets"
+    :room(room) => "in the {room.name}"
+  }
+}
+
+// The words that tell a gift from its younger self.
+fn qualifiers(story: Story, thing: ThingId) -> Text {
+  origin = story.origin_of(thing) else return "new my own"
+  "old gift present {origin.guest.name} {origin.guest.name}s {origin.guest.name}'s"
+}
+
+// Whether each of the words is in the phrase.
+pub fn fits(words: [Text], phrase: Str) -> Bool { words.all(word => phrase.words().has(word)) }
+
+// Whether the words could mean this object, if it were called by any of these nouns.
+pub fn could_mean(story: Story, words: [Text], thing: ThingId, nouns: Str) -> Bool {
+  story.has_appeared(thing) and fits(words, "{qualifiers(story, thing)} {nouns}")
+}
+
+// The objects that the words could mean, as they are on this evening.
+pub fn matches(story: Story, words: [Text], evening: Evening) -> List<ThingId> {
+  story.week.ids().filter(thing => {
+    form = story.week.things[thing].stage_on(evening).form
+    could_mean(story, words, thing, "{noun_on(story, thing, evening)} {form.noun}")
+  })
+}
