@@ -10,7 +10,9 @@ pub type Command =
   | pick_up(Words)
   | pick_up_all
   | drop(Words)
+  | answer_door
   | look
+  | recall
   | inventory
   | help
   | quit
@@ -83,6 +85,8 @@ fn parse_words(words: [Text]) -> Command {
     "take" | "get" => :pick_up(object_of(verb, rest))
     "pick" if rest.has("up") => :pick_up(object_of("pick up", rest))
     "drop" | "put" | "leave" => :drop(object_of(verb, rest))
+    "answer" | "door" | "open" | "greet" | "wait" | "z" => :answer_door
+    "memories" | "remember" | "todo" | "m" => :recall
     "look" | "l" => :look
     "inventory" | "i" | "pockets" => :inventory
     "help" => :help

@@ -139,6 +139,9 @@ pub table recipe_for(form: Form) -> Recipe? {
 // The recipe for a form that's known to have been made from something.
 pub fn Form.recipe(self) -> Recipe { recipe_for(self) else panic("{@noun} can't be made") }
 
+// The noun without its adjectives, such as "teapot".
+pub fn Form.short_noun(self) -> Text { @noun.words().last() else panic("every form has a noun") }
+
 pub fn Form.source(self) -> Form? { recipe_for(self)?.source }
 
 pub fn Form.tool(self) -> Form? { recipe_for(self)?.tool }

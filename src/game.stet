@@ -1,9 +1,10 @@
 // Carries out typed commands, and tells the story. It knows nothing about the screen.
 import ./command { Command, Words }
 import ./history { Spot }
-import ./house { Evening, Room }
+import ./house { Evening, Guest, Room }
 import ./names { capitalized, is_or_are, series }
 import ./passage { Passage, Voice }
+import ./prose
 import ./story { Story }
 import ./week { Act, Change, ThingId }
 
@@ -18,19 +19,25 @@ pub type Game {
 // Why a command couldn't be tried.
 type Advice { text: Text }
 
+const opening = "It's Saturday, it's your birthday, and the invitations are still in your coat. You'll post them next week. The doorbell rings anyway."
+
+const first_advice =
+  "You haven't given her a scarf. Not yet. Type “answer” to let the next guest in, or “help”."
+
 const help_lines = [
   "kitchen, garden… – walk to a room",
   "party, mon, wed, fri – visit an evening",
   "take wool, take all, drop wool",
-  "look, pockets, help, quit",
+  "answer – let a guest in, at the party",
+  "look, pockets, memories, help, quit",
 ]
 
 pub fn Game.new(take story: Story) -> Game {
   var game = Game { story }
-  game.say(
-    :narrator,
-    "It's Saturday, it's your birthday, and nobody has come. Then the bell rings.",
-  )
+  game.say(:heading, "Guests From Next Week")
+  game.say(:narrator, opening)
+  game.answer_door()
+  game.say(:aside, first_advice)
   game
 }
 
@@ -51,7 +58,9 @@ fn Game.obey(edit self, order: Command) {
     :pick_up(words) => @pick_up(@find(words, [Spot.room(@room)]))
     :pick_up_all => @pick_up_all()
     :drop(words) => @drop(@find(words, [Spot.pockets]))
+    :answer_door => @greet()
     :look => @look()
+    :recall => @recall()
     :inventory => @say(:narrator, "You have {@list(:pockets) else "nothing in your pockets"}.")
     :help => for help in help_lines { @say(:aside, help) }
     :quit => @has_quit = true
@@ -67,7 +76,48 @@ fn Game.travel(edit self, evening: Evening) {
 
 fn Game.look(edit self) {
   seen = if @list(:room(@room)) is some(things) { " You can see {things}." } else { "" }
-  @say(:narrator, "{@room.description}{seen}")
+  guests = @story.guests_in(@evening, @room).map(guest => Text(guest.title))
+  company = match guests.size {
+    0 => ""
+    1 => " {guests[0]} is here."
+    else => " {series(guests)} are here."
+  }
+
+  @say(:narrator, "{@room.description}{seen}{company}")
+}
+
+fn Game.greet(edit self) {
+  if @story.at_the_door() is none { fail Advice { text: "Everyone has arrived." } }
+  if @evening != :saturday {
+    @evening = :saturday
+    @say(:narrator, "You hurry back to the party.")
+  }
+
+  @room = :parlour
+  @answer_door()
+}
+
+fn Game.answer_door(edit self) {
+  guest = @story.at_the_door() else return
+  @story.answer_door()
+  @introduce(guest)
+}
+
+fn Game.introduce(edit self, guest: Guest) {
+  @say(:narrator, "{guest.title} {guest.entrance}.")
+  for memory in @story.memories.filter(each => each.guest == guest) {
+    @say(:guest, prose.quote(@story, memory))
+    if memory.fact is :brought(gift) {
+      @say(:narrator, "You pocket {names.name_on(@story, gift, :saturday)}.")
+    }
+  }
+}
+
+fn Game.recall(edit self) {
+  for memory in @story.heard() {
+    mark = if memory.is_true(@story.week) { "✓" } else { "○" }
+    @say(:guest, "{mark} {prose.quote(@story, memory)}")
+  }
 }
 
 fn Game.name(self, thing: ThingId) -> Text { names.name_on(@story, thing, @evening) }

@@ -27,7 +27,8 @@ test "what you pick up is in your pockets on later evenings, and not on earlier 
 }
 
 test "what you leave in a room is there on later evenings" {
-  expect answer_to("study, take all, hall, drop wool, wed, look").ends_with("You can see the wool.")
+  expect answer_to("study, take all, hall, drop wool, wed, look")
+    .ends_with("You can see the wool. Jun is here.")
 }
 
 test "you're told where something is if you can't reach it" {
@@ -37,4 +38,30 @@ test "you're told where something is if you can't reach it" {
 
 test "a gift isn't in the house until its bringer is" {
   expect answer_to("drop needles") == "You can't find any needles in the house on Saturday."
+}
+
+test "the story opens with thanks for the scarf" {
+  opened = Game.new(sample_story())
+  expect opened.transcript.any(
+    passage => passage.text.starts_with("Ada: “Thank you for the scarf!")
+  )
+  expect opened.story.arrived == [:ada]
+}
+
+test "answering the door brings you back to the party, to hear the guest and take their gift" {
+  game = played("fri, garden, answer")
+  expect game.evening == :saturday and game.room == :parlour
+  expect answer_to("answer").contains("Otto: “I've brought you the needles.")
+  expect answer_to("answer, pockets") == "You have Otto's needles."
+  expect answer_to("answer, answer, answer") == "Everyone has arrived."
+}
+
+test "guests call round on the evenings that they remember" {
+  expect answer_to("answer, look").ends_with("Ada and Otto are here.")
+  expect answer_to("wed, kitchen").ends_with("Otto is here.")
+  expect not answer_to("mon, kitchen").contains("Otto")
+}
+
+test "only the memories that you've heard can be recalled" {
+  expect answer_to("memories").lines().size == 1 and answer_to("answer, memories").lines().size == 3
 }

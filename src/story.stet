@@ -1,6 +1,6 @@
 // The rules of the game: which acts the memories allow, who has arrived, and when it's over.
 import ./history { Spot }
-import ./house { Evening, Guest }
+import ./house { Evening, Guest, Room }
 import ./memory { Memory }
 import ./planner
 import ./week { Act, Hitch, ThingId, Week }
@@ -120,4 +120,17 @@ pub fn Story.attempt(edit self, act: Act) -> Outcome {
 // The objects that are in this spot at the end of the evening.
 pub fn Story.things_at(self, evening: Evening, spot: Spot) -> List<ThingId> {
   @week.ids().filter(thing => @has_appeared(thing) and @week.things[thing].spot_on(evening) == spot)
+}
+
+// The guests in a room. The party is in the parlour, and later each guest calls round on the
+// evenings that they remember.
+pub fn Story.guests_in(self, evening: Evening, room: Room) -> List<Guest> {
+  if evening == :saturday {
+    return if room == :parlour { @arrived } else { [] }
+  }
+
+  Guest.all.filter(guest => {
+    guest.haunt == room
+      and @memories.any(memory => memory.guest == guest and memory.evening == evening)
+  })
 }

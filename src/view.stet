@@ -4,12 +4,16 @@ import extra/tui { Run, Style }
 import ./game { Game }
 import ./history { Spot }
 import ./house { Evening, Room }
+import ./memory { Memory }
 import ./names
 import ./party { Seed }
 import ./passage { Passage, Voice }
+import ./prose
+import ./story { Story }
 
 pub data App { game: Game, seed: Seed, draft: Text = "", earlier_lines: List<Text> = [] }
 
+const pane_width = 32
 const faint = Style { dim: true }
 
 table evening_color(evening: Evening) -> tui.Color {
@@ -24,6 +28,7 @@ table voice_style(voice: Voice) -> Style {
   :typed    => Style { dim: true }
   :heading  => Style { bold: true }
   :aside    => Style { italic: true }
+  :guest    => Style { color: :yellow }
 }
 
 // This runs again after every key, so the state changes only inside a handler.
@@ -44,8 +49,15 @@ pub fn show(edit app: App) {
     ui.label("party {app.seed} ", style: faint)
   })
 
-  scene(app.game)
-  transcript(app.game)
+  ui.row(height: :fill, () => {
+    ui.column(width: :fill, () => {
+      scene(app.game)
+      transcript(app.game)
+    })
+
+    obligations(app.game.story, app.game.evening)
+  })
+
   command_line(edit app)
   ui.label(" Tab next evening · PgUp/PgDn scroll · help · quit", style: faint)
 }
@@ -80,16 +92,26 @@ fn scene(game: Game) {
     padding: (1, 0),
     border_style: accent,
     () => {
-      ui.row(
-        gap: 1,
-        () => for room in Room.all {
-          ui.label(" {room.name} ", style: Style { ..accent, reverse: room == game.room })
-        },
-      )
+      ui.row(() => for room in Room.all { room_tile(game, room, accent) })
       contents(game, "Here", :room(game.room))
       contents(game, "Pockets", :pockets)
     },
   )
+}
+
+// A room's name, above whoever is in it.
+fn room_tile(game: Game, room: Room, accent: Style) {
+  guests = game.story.guests_in(game.evening, room)
+  company = if guests.size > 1 {
+    "{guests.size} guests"
+  } else {
+    guests.map(guest => guest.title).join("")
+  }
+
+  ui.column(width: :fill, () => {
+    ui.label(room.name, style: Style { ..accent, reverse: room == game.room }, align: :center)
+    ui.label(company, style: voice_style(:guest), align: :center)
+  })
 }
 
 fn contents(game: Game, title: Str, spot: Spot) {
@@ -98,6 +120,41 @@ fn contents(game: Game, title: Str, spot: Spot) {
   ui.row(() => {
     ui.label(title, style: faint, width: :fixed(8))
     ui.text(if labels.is_empty() { "–" } else { labels.join(", ") }, width: :fill)
+  })
+}
+
+fn obligations(story: Story, now: Evening) {
+  heard = story.heard()
+  title = "To make happen: {heard.count(memory => not memory.is_true(story.week))}"
+  ui.panel(title, width: :fixed(pane_width), height: :fill, () => {
+    ui.scroll(
+      "obligations",
+      takes_focus: false,
+      () => for evening in Evening.all {
+        due = heard.filter(memory => memory.evening == evening)
+        if due.is_empty() { continue }
+        ui.label(evening.title, style: Style {
+          color: evening_color(evening),
+          bold: true,
+          underline: evening == now,
+        })
+
+        for memory in due { obligation(story, memory) }
+      },
+    )
+    if story.at_the_door() is not none {
+      ui.label("♪ The doorbell! (“answer”)", style: Style { color: evening_color(:saturday) })
+    }
+  })
+}
+
+fn obligation(story: Story, memory: Memory) {
+  is_done = memory.is_true(story.week)
+  style = Style { color: if is_done { :green } else { :usual }, dim: is_done }
+  ui.row(() => {
+    mark = if is_done { "✓" } else if memory.fact is :brought(_) { "◇" } else { "○" }
+    ui.label(mark, style: style, width: :fixed(2))
+    ui.text(prose.obligation(story, memory), style: style, width: :fill)
   })
 }
 

@@ -35,3 +35,12 @@ test "the scene shows what's here and what you carry" {
   (_, screen) = after_typing("study\rtake wool\r")
   expect screen.contains("Here    sticks, penknife, paper") and screen.contains("Pockets wool")
 }
+
+test "each thing that a guest says or brings is added to the side pane" {
+  (_, first) = after_typing("")
+  expect first.contains("○ Give Ada the scarf") and not first.contains("Whittle")
+  (_, second) = after_typing("answer\r")
+  expect second.contains("◇ Give Otto the new needles") and second.contains("○ Whittle the needles")
+  expect second.contains("To make happen: 3") and second.contains("The doorbell!")
+  expect not after_typing("answer\ranswer\r").1.contains("The doorbell!")
+}

@@ -1,0 +1,77 @@
+// What the guests say, and how their memories are put as obligations.
+import ./forms { Form }
+import ./memory { Memory }
+import ./names { capitalized, it_or_them, with_article }
+import ./story { Story }
+import ./week { ThingId }
+
+// What a guest adds after mentioning a form.
+table remark(form: Form) -> Str {
+  :needles       => "Not a drop of blood, hardly."
+  :spoon         => "Shavings everywhere."
+  :scarf         => "I haven't taken it off since."
+  :stones        => "You counted the stones and got “sailor”."
+  :jam           => "The whole house smelled of plums."
+  :jar           => "With your fingers!"
+  :dough         => "You seemed to be working through something."
+  :loaf          => "What a crust."
+  :crusts        => "Eleven slices. I counted."
+  :cake          => "It only leans a little."
+  :crumbs        => "You did offer me the candle."
+  :tulips        => "I've never known bulbs in such a hurry."
+  :bouquet       => "Tulips, at this time of year!"
+  :raw_teapot    => "It was a while before I knew what it was."
+  :teapot        => "It very nearly pours."
+  :broken_teapot => "You checked the date first, which I thought odd."
+  :mended_teapot => "It pours better than it did."
+  :broken_vase   => "You didn't even look surprised."
+  :mended_vase   => "I prefer it with the cracks."
+  :kite          => "Such a splendid tail."
+  :treed_kite    => "It was a very good four seconds."
+  :boat          => "It looks almost seaworthy."
+  :sunken_boat   => "We took our hats off as it went down."
+  :beer          => "I hiccuped for an hour."
+  :bottles       => "And then you sang."
+  :portrait      => "The eyes follow you, one at a time."
+  :hung_portrait => "Nearly straight, too."
+  :birdhouse     => "I'd live in it myself."
+  :nest          => "They've called the smallest after you."
+  else           => "I won't forget it."
+}
+
+// What a recipe's verb is followed by: "the scarf" for knitting, and "Otto's kite" for flying.
+pub fn object_of(story: Story, thing: ThingId, form: Form) -> Text {
+  recipe = form.recipe()
+  with_article(story, thing, (if recipe.verb.is_craft { form } else { recipe.source }).short_noun())
+}
+
+// The guest's own words.
+pub fn quote(story: Story, memory: Memory) -> Text {
+  name = with_article(story, memory.thing, memory.form.noun)
+  it = it_or_them(memory.form.noun)
+  day = memory.evening.title
+  words = match memory.fact {
+    :received if memory.form.kind == :tool =>
+      "Thanks for lending me {name} on {day}. I'll try to have {it} back by last week."
+    :received => "Thank you for {name}! You gave {it} to me on {day}. {remark(memory.form)}"
+    :brought(_) => "I've brought you {name}. You made {it} yourself, and handed {it} to me on {day} so that I'd have something to bring."
+    :watched => "I was there on {day} when you {memory.form.recipe().verb.past} {object_of(story, memory.thing, memory.form)}. {remark(memory.form)}"
+    :found(room) => "On {day} I came across {name} in the {room.name}. {remark(memory.form)}"
+  }
+
+  "{memory.guest.title}: “{words}”"
+}
+
+// What has to be done, in few enough words for the side pane.
+pub fn obligation(story: Story, memory: Memory) -> Text {
+  name = with_article(story, memory.thing, memory.form.noun)
+  guest = memory.guest.title
+  match memory.fact {
+    :received if memory.form.kind == :tool => "Lend {guest} {name}"
+    :received => "Give {guest} {name}"
+    :brought(_) => "Give {guest} the new {memory.form.noun}"
+    :watched =>
+      "{capitalized(memory.form.recipe().verb.name)} {object_of(story, memory.thing, memory.form)}"
+    :found(room) => "Have {name} in the {room.name}"
+  }
+}
