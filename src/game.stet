@@ -5,6 +5,7 @@ import ./house { Evening, Guest, Room }
 import ./names { capitalized, is_or_are, series }
 import ./passage { Passage, Voice }
 import ./prose
+import ./refusal
 import ./story { Story }
 import ./week { Act, Change, ThingId }
 
@@ -176,6 +177,18 @@ fn Game.drop(edit self, thing: ThingId) {
 
 // Makes the change if the story allows it, and says how it went.
 fn Game.attempt(edit self, thing: ThingId, change: Change, telling: Str) {
-  outcome = @story.attempt(Act { evening: @evening, thing, change })
-  @say(:narrator, if outcome == :done { telling } else { "You can't." })
+  act = Act { evening: @evening, thing, change }
+  guests_before = @story.arrived.size
+  outcome = @story.attempt(act)
+  if outcome == :done { return @say(:narrator, telling) }
+
+  for guest in copy @story.arrived[guests_before..] {
+    @say(
+      :narrator,
+      "Something stays your hand. At the party, a guest has tired of ringing the bell.",
+    )
+    @introduce(guest)
+  }
+
+  @transcript.append(refusal.explain(@story, act, outcome))
 }

@@ -1,5 +1,6 @@
 // What the guests say, and how their memories are put as obligations.
 import ./forms { Form }
+import ./house { Evening }
 import ./memory { Memory }
 import ./names { capitalized, it_or_them, with_article }
 import ./story { Story }
@@ -43,6 +44,16 @@ table remark(form: Form) -> Str {
 pub fn object_of(story: Story, thing: ThingId, form: Form) -> Text {
   recipe = form.recipe()
   with_article(story, thing, (if recipe.verb.is_craft { form } else { recipe.source }).short_noun())
+}
+
+// As in "knitted the scarf with the needles".
+pub fn past_making(story: Story, thing: ThingId, form: Form) -> Text {
+  tool = if form.tool() is some(used) { " with the {used.noun}" } else { "" }
+  "{form.recipe().verb.past} {object_of(story, thing, form)}{tool}"
+}
+
+pub fn no_tool(tool: Form, evening: Evening) -> Text {
+  "You need the {tool.noun} for that, and there's no sign of {it_or_them(tool.noun)} on {evening.title}."
 }
 
 // The guest's own words.

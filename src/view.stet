@@ -29,6 +29,7 @@ table voice_style(voice: Voice) -> Style {
   :heading  => Style { bold: true }
   :aside    => Style { italic: true }
   :guest    => Style { color: :yellow }
+  :refusal  => Style { color: :red, bold: true }
 }
 
 // This runs again after every key, so the state changes only inside a handler.

@@ -1,0 +1,87 @@
+// Tells the player why an act was refused.
+import ./history { Obstacle, Stage }
+import ./house { Evening }
+import ./memory { Memory }
+import ./names { capitalized, is_or_are, it_or_them, with_article }
+import ./passage { Passage }
+import ./prose
+import ./story { Outcome, Story }
+import ./week { Act, Hitch, ThingId }
+
+pub fn explain(story: Story, act: Act, outcome: Outcome) -> List<Passage> {
+  // Every memory that's contradicted is quoted, in the words that the guest first used.
+  claim if outcome is :contradicts(memories) {
+    every memory in memories { result.has(quotation(story, memory)) }
+  }
+
+  match outcome {
+    :done => []
+    :impossible(hitch) => explain_hitch(story, act, hitch)
+    :contradicts(memories) => {
+      opening = Passage {
+        voice: :refusal,
+        text: "That isn't how it happened.{nudge(act, memories)}",
+      }
+
+      [opening] + memories.map(memory => quotation(story, memory))
+    }
+    :circular(origin) => {
+      name = names.name_on(story, act.thing, act.evening)
+      text = "Then {name} would go round and round, and never have been made."
+      [Passage { voice: :refusal, text }, quotation(story, origin)]
+    }
+  }
+}
+
+fn quotation(story: Story, memory: Memory) -> Passage {
+  Passage { voice: :guest, text: prose.quote(story, memory) }
+}
+
+// The missing link, when a quote doesn't mention what the player just tried.
+fn nudge(act: Act, memories: [Memory]) -> Text {
+  if memories.all(memory => memory.thing != act.thing) { return " You'll be needing that." }
+  if memories is [memory] and act.change is :deed(:make(form)) {
+    is_wrong_evening = memory.fact == :watched and memory.form == form
+    if memory.form.lineage().has(form) and not is_wrong_evening { return " Tonight is too late." }
+  }
+
+  ""
+}
+
+fn explain_hitch(story: Story, act: Act, hitch: Hitch) -> List<Passage> {
+  match hitch {
+    :obstacle(obstacle) => explain_obstacle(story, act, obstacle)
+    :no_tool(tool) => [Passage { voice: :aside, text: prose.no_tool(tool, act.evening) }]
+    :tool_used_later(thing, stage) => own_memory(story, thing, stage)
+  }
+}
+
+fn explain_obstacle(story: Story, act: Act, obstacle: Obstacle) -> List<Passage> {
+  name = names.name_on(story, act.thing, act.evening)
+  text = match obstacle {
+    :later_deed(stage) => return own_memory(story, act.thing, stage)
+    :given_away(guest) => "{guest.title} has {name}."
+    :wrong_form => "You can't do that with {name}."
+    :fixed_in_place => "{capitalized(name)} {is_or_are(name)} best left alone."
+    :unripe => {
+      ripe_from = story.week.things[act.thing].stage_on(act.evening).ripe_from
+      until = Evening.all.get(ripe_from)?.title else "next week"
+      "{capitalized(name)} won't be ready until {until}. Leave {it_or_them(name)} to time."
+    }
+  }
+
+  [Passage { voice: :aside, text }]
+}
+
+// What you've done on a later evening is a memory too.
+fn own_memory(story: Story, thing: ThingId, stage: Stage) -> List<Passage> {
+  deed = match stage.deed() {
+    :give(guest) => "gave {with_article(story, thing, stage.form.noun)} to {guest.title}"
+    :make(form) => prose.past_making(story, thing, form)
+  }
+
+  [
+    Passage { voice: :refusal, text: "That isn't how it happened. You were there yourself." },
+    Passage { voice: :guest, text: "You: “On {stage.since.title} I {deed}.”" },
+  ]
+}
