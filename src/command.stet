@@ -1,4 +1,5 @@
 // Turns a typed line into a command. It knows words, but not what's in the house.
+import ./forms { Verb }
 import ./house { Evening, Room }
 
 // The words that name an object. There's at least one.
@@ -10,6 +11,7 @@ pub type Command =
   | pick_up(Words)
   | pick_up_all
   | drop(Words)
+  | make(Verb?, Words)  // "make" itself has no verb.
   | answer_door
   | look
   | recall
@@ -18,7 +20,7 @@ pub type Command =
   | quit
   | unclear(Text)  // with what to tell the player
 
-const fillers = ["the", "a", "an", "some", "please"]
+const fillers = ["the", "a", "an", "some", "please", "of", "from", "into", "out"]
 
 table usual_word(word: Str) -> Str? {
   "knife"                 => "penknife"
@@ -69,6 +71,21 @@ fn object_of(verb: Str, words: [Text]) -> Words {
   name
 }
 
+table verb_named(word: Str) -> Verb? {
+  "break"                     => :smash
+  "glue" or "fix" or "repair" => :mend
+  "sow"                       => :plant
+  "float" or "launch"         => :sail
+  "cook"                      => :boil
+  else                        => Verb.from_name(word)
+}
+
+// The tool is never in doubt, so "with the needles" is dropped.
+fn parse_making(verb: Verb?, words: [Text]) -> Command {
+  end = words.find("with") else words.size
+  :make(verb, object_of(words[0], words[1..end]))
+}
+
 type Unclear { advice: Text }
 
 pub fn parse(line: Str) -> Command {
@@ -85,6 +102,8 @@ fn parse_words(words: [Text]) -> Command {
     "take" | "get" => :pick_up(object_of(verb, rest))
     "pick" if rest.has("up") => :pick_up(object_of("pick up", rest))
     "drop" | "put" | "leave" => :drop(object_of(verb, rest))
+    "make" => parse_making(none, words)
+    _ if verb_named(verb) is some(known) => parse_making(known, words)
     "answer" | "door" | "open" | "greet" | "wait" | "z" => :answer_door
     "memories" | "remember" | "todo" | "m" => :recall
     "look" | "l" => :look

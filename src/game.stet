@@ -1,5 +1,7 @@
 // Carries out typed commands, and tells the story. It knows nothing about the screen.
 import ./command { Command, Words }
+import ./crafting { Job }
+import ./forms { Form, Verb }
 import ./history { Spot }
 import ./house { Evening, Guest, Room }
 import ./names { capitalized, is_or_are, series }
@@ -29,6 +31,7 @@ const help_lines = [
   "kitchen, garden… – walk to a room",
   "party, mon, wed, fri – visit an evening",
   "take wool, take all, drop wool",
+  "knit scarf, make kite, plant bulbs…",
   "answer – let a guest in, at the party",
   "look, pockets, memories, help, quit",
 ]
@@ -59,6 +62,7 @@ fn Game.obey(edit self, order: Command) {
     :pick_up(words) => @pick_up(@find(words, [Spot.room(@room)]))
     :pick_up_all => @pick_up_all()
     :drop(words) => @drop(@find(words, [Spot.pockets]))
+    :make(verb, words) => @make(@choose_job(verb, words))
     :answer_door => @greet()
     :look => @look()
     :recall => @recall()
@@ -161,7 +165,7 @@ fn Game.choose(self, candidates: [ThingId], spots: [Spot]) -> ThingId {
 }
 
 fn Game.pick_up(edit self, thing: ThingId) {
-  @attempt(thing, :move(:pockets), "You take {@name(thing)}.")
+  @attempt(thing, :move(:pockets), @room, "You take {@name(thing)}.")
 }
 
 fn Game.pick_up_all(edit self) {
@@ -172,15 +176,67 @@ fn Game.pick_up_all(edit self) {
 }
 
 fn Game.drop(edit self, thing: ThingId) {
-  @attempt(thing, :move(:room(@room)), "You leave {@name(thing)} in the {@room.name}.")
+  @attempt(thing, :move(:room(@room)), @room, "You leave {@name(thing)} in the {@room.name}.")
 }
 
-// Makes the change if the story allows it, and says how it went.
-fn Game.attempt(edit self, thing: ThingId, change: Change, telling: Str) {
+fn Game.within_reach(self) -> List<Spot> { [:pockets, :room(@room)] }
+
+fn Game.choose_job(self, verb: Verb?, words: Words) -> Job {
+  named = crafting.jobs_named(@story, verb, words)
+  first = named.first() else fail Advice {
+    text: "You can't see how to {verb?.name else "make"} that with what's in the house.",
+  }
+
+  jobs = named.filter(job => job.is_next(@story, @evening))
+  if jobs.is_empty() {
+    if @story.week.things[first.thing].stage_on(@evening).form.lineage().has(first.form) {
+      fail Advice { text: "You've done that already." }
+    }
+
+    fail Advice {
+      text: "You need the {first.form.recipe().source.noun} for that, and all you have is {@name(first.thing)}.",
+    }
+  }
+
+  thing = @choose(Set.of(jobs.map(job => job.thing)).keys(), @within_reach())
+  options = jobs.filter(job => job.thing == thing)
+  if options is [job] { return job }
+  fail Advice { text: "Into what: {series(options.map(job => "the {job.form.noun}"), "or")}?" }
+}
+
+fn Game.make(edit self, job: Job) {
+  if job.form.tool() is some(tool) { @check_tool(tool) }
+  wait = match job.form.wait {
+    0 => ""
+    1 => " Give it an evening."
+    else => " Give it two evenings."
+  }
+
+  @attempt(
+    job.thing,
+    :deed(:make(job.form)),
+    job.form.recipe().room,
+    crafting.telling(job.form) + wait,
+  )
+}
+
+fn Game.check_tool(self, tool: Form) {
+  tools = @story.tools_on(@evening, tool)
+  if tools.any(thing => @is_at(thing, @within_reach())) { return }
+  nearest = tools.first() else fail Advice { text: prose.no_tool(tool, @evening) }
+  fail Advice { text: "You need the {tool.noun} for that. {@where_is(nearest)}" }
+}
+
+// Makes the change if the story allows it, walking to the room where it's done, and says how it
+// went.
+fn Game.attempt(edit self, thing: ThingId, change: Change, room: Room, telling: Str) {
   act = Act { evening: @evening, thing, change }
   guests_before = @story.arrived.size
   outcome = @story.attempt(act)
-  if outcome == :done { return @say(:narrator, telling) }
+  if outcome == :done {
+    @room = room
+    return @say(:narrator, telling)
+  }
 
   for guest in copy @story.arrived[guests_before..] {
     @say(

@@ -65,3 +65,44 @@ test "guests call round on the evenings that they remember" {
 test "only the memories that you've heard can be recalled" {
   expect answer_to("memories").lines().size == 1 and answer_to("answer, memories").lines().size == 3
 }
+
+test "making something takes you to its room, and leaves it in your pockets" {
+  game = played("answer, study, knit scarf")
+  expect game.room == :parlour and game.list(:pockets) == "the scarf and Otto's needles"
+  expect answer_to("answer, study, knit scarf, knit scarf") == "You've done that already."
+}
+
+test "a recipe needs its material and its tool within reach" {
+  expect answer_to("answer, knit scarf") == "The wool is in the study."
+  expect answer_to("study, knit scarf")
+    .starts_with("You need the needles for that, and there's no sign")
+  expect answer_to("answer, drop needles, study, knit scarf")
+    == "You need the needles for that. Otto's needles are in the parlour."
+  expect answer_to("study, sail boat").starts_with("You need the boat for that")
+  expect answer_to("bake cake") == "You can't see how to bake that with what's in the house."
+}
+
+test "you're asked what to make if there's a choice" {
+  expect answer_to("answer, study, knit wool") == "Into what: the scarf or the mittens?"
+}
+
+test "a refusal quotes the memory, and leaves you where you were" {
+  expect answer_to("answer, study, knit mittens").contains("Ada: “Thank you for the scarf!")
+  expect played("answer, study, knit mittens").room == :study
+}
+
+test "a guest whom you're about to contradict is heard first" {
+  lines = answer_to("study, whittle needles").lines().map(line => Text(line))
+  expect lines[0].starts_with("Something stays your hand.")
+    and lines[1].starts_with("Otto ducks in")
+  expect lines[lines.size - 1].starts_with("Otto: “I was there on Wednesday when you whittled")
+}
+
+test "a gift and its younger self are told apart" {
+  both = "answer, wed, study, whittle needles"
+  expect answer_to("{both}, drop needles")
+    .starts_with("Which do you mean, the needles or Otto's needles?")
+  expect answer_to("{both}, drop {each("old", "otto's")} needles")
+    == "You leave Otto's needles in the study."
+  expect answer_to("{both}, drop new needles") == "You leave the needles in the study."
+}

@@ -1,4 +1,5 @@
 // The rules of the game: which acts the memories allow, who has arrived, and when it's over.
+import ./forms { Form }
 import ./history { Spot }
 import ./house { Evening, Guest, Room }
 import ./memory { Memory }
@@ -133,4 +134,9 @@ pub fn Story.guests_in(self, evening: Evening, room: Room) -> List<Guest> {
     guest.haunt == room
       and @memories.any(memory => memory.guest == guest and memory.evening == evening)
   })
+}
+
+// The tools of this sort that the player knows of.
+pub fn Story.tools_on(self, evening: Evening, tool: Form) -> List<ThingId> {
+  @week.tools_on(evening, tool).filter(thing => @has_appeared(thing))
 }
