@@ -1,6 +1,6 @@
 // Turns a typed line into a command. It knows words, but not what's in the house.
 import ./forms { Verb }
-import ./house { Evening, Room }
+import ./house { Evening, Guest, Room }
 
 // The words that name an object. There's at least one.
 pub type Words = List<Text>
@@ -10,7 +10,8 @@ pub type Command =
   | travel(Evening)
   | pick_up(Words)
   | pick_up_all
-  | drop(Words)
+  | drop(Words, Room?)
+  | give(Words, Guest)
   | make(Verb?, Words)  // "make" itself has no verb.
   | answer_door
   | look
@@ -86,6 +87,23 @@ fn parse_making(verb: Verb?, words: [Text]) -> Command {
   :make(verb, object_of(words[0], words[1..end]))
 }
 
+fn parse_dropping(words: [Text]) -> Command {
+  at = words.find("in") else return :drop(object_of(words[0], words[1..]), none)
+  room = Room.from_name(words[words.size - 1]) else fail Unclear { advice: "In which room?" }
+  :drop(object_of(words[0], words[1..at]), room)
+}
+
+// Takes both "give Ada the scarf" and "give the scarf to Ada".
+fn parse_giving(words: [Text]) -> Command {
+  for at in reverse 1..words.size {
+    guest = Guest.from_name(words[at]) else continue
+    name = (words[1..at] + words[at + 1..]).filter(word => word[..] is not "to" | "back")
+    return :give(object_of(words[0], name), guest)
+  }
+
+  fail Unclear { advice: "To whom? Say “give” with a thing and a guest's name." }
+}
+
 type Unclear { advice: Text }
 
 pub fn parse(line: Str) -> Command {
@@ -101,7 +119,8 @@ fn parse_words(words: [Text]) -> Command {
     "take" | "get" if rest is ["all" | "everything"] => :pick_up_all
     "take" | "get" => :pick_up(object_of(verb, rest))
     "pick" if rest.has("up") => :pick_up(object_of("pick up", rest))
-    "drop" | "put" | "leave" => :drop(object_of(verb, rest))
+    "drop" | "put" | "leave" | "place" => parse_dropping(words)
+    "give" | "hand" | "lend" | "offer" => parse_giving(words)
     "make" => parse_making(none, words)
     _ if verb_named(verb) is some(known) => parse_making(known, words)
     "answer" | "door" | "open" | "greet" | "wait" | "z" => :answer_door

@@ -16,7 +16,7 @@ test "any line can be parsed" (line: Text) { _ = parse(line) }
 test "objects are named by their usual words" {
   expect parse(each("take knife", "pick up the penknife", "Pick the knife up!"))
     == :pick_up(["penknife"])
-  expect parse("put down Otto’s spoon") == :drop(["otto's", "spoon"])
+  expect parse("put down Otto’s spoon") == :drop(["otto's", "spoon"], none)
   expect parse("take") == :unclear("What do you want to take?")
 }
 
@@ -25,4 +25,15 @@ test "a recipe's verb has synonyms, and its tool can be left out" {
   expect parse("make a scarf out of the wool") == :make(none, ["scarf", "wool"])
   expect parse("pick flowers") == :make(:pick, ["tulips"])
   expect parse("knit with needles") == :unclear("What do you want to knit?")
+}
+
+test "a gift and its recipient can come in either order" {
+  expect parse(each("give Ada the scarf", "hand the scarf to Ada")) == :give(["scarf"], :ada)
+  expect parse("give Otto's spoon back to Otto") == :give(["otto's", "spoon"], :otto)
+  expect parse(each("give", "give scarf", "give to Ada")) is :unclear(_)
+}
+
+test "something can be left in a named room" {
+  expect parse("leave the kite in the garden") == :drop(["kite"], :garden)
+  expect parse("put kite in") == :unclear("In which room?")
 }

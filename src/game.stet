@@ -32,6 +32,7 @@ const help_lines = [
   "party, mon, wed, fri – visit an evening",
   "take wool, take all, drop wool",
   "knit scarf, make kite, plant bulbs…",
+  "give scarf to Ada",
   "answer – let a guest in, at the party",
   "look, pockets, memories, help, quit",
 ]
@@ -49,7 +50,31 @@ fn Game.say(edit self, voice: Voice, text: Str) { @transcript.push(Passage { voi
 
 pub fn Game.enter(edit self, line: Str) {
   @say(:typed, line)
+  before = copy @story
   @obey(command.parse(line)) catch advice { @say(:aside, advice.text) }
+  @report_progress(before)
+}
+
+fn Game.report_progress(edit self, before: Story) {
+  settled =
+    @story.heard().filter(memory => @story.is_settled(memory) and not before.is_settled(memory))
+  for memory in settled {
+    news = if memory.fact is :brought(_) {
+      "{memory.guest.title}'s gift has an origin"
+    } else {
+      "{memory.guest.title}'s memory of {memory.evening.title} has come true"
+    }
+
+    @say(:success, "✓ {news}.")
+  }
+
+  if settled.is_empty() { return }
+  if @story.is_happy() {
+    @say(:narrator, prose.ending(@story))
+    @say(:success, "The End. Happy birthday! (“quit” to leave)")
+  } else if @story.heard().all(memory => @story.is_settled(memory)) {
+    @say(:aside, "Back at the party, the doorbell is ringing. Type “answer”.")
+  }
 }
 
 fn Game.obey(edit self, order: Command) {
@@ -61,7 +86,9 @@ fn Game.obey(edit self, order: Command) {
     :travel(evening) => @travel(evening)
     :pick_up(words) => @pick_up(@find(words, [Spot.room(@room)]))
     :pick_up_all => @pick_up_all()
-    :drop(words) => @drop(@find(words, [Spot.pockets]))
+    :drop(words, none) => @drop(@find(words, [Spot.pockets]), @room)
+    :drop(words, some(room)) => @drop(@find(words, @within_reach()), room)
+    :give(words, guest) => @give(@find(words, @within_reach()), guest)
     :make(verb, words) => @make(@choose_job(verb, words))
     :answer_door => @greet()
     :look => @look()
@@ -175,8 +202,19 @@ fn Game.pick_up_all(edit self) {
   for thing in loose { @pick_up(thing) }
 }
 
-fn Game.drop(edit self, thing: ThingId) {
-  @attempt(thing, :move(:room(@room)), @room, "You leave {@name(thing)} in the {@room.name}.")
+fn Game.drop(edit self, thing: ThingId, room: Room) {
+  @attempt(thing, :move(:room(room)), room, "You leave {@name(thing)} in the {room.name}.")
+}
+
+fn Game.give(edit self, thing: ThingId, guest: Guest) {
+  room = Room.all.first_where(each => @story.guests_in(@evening, each).has(guest))
+    else fail Advice { text: "{guest.title} isn't in the house on {@evening.title}." }
+  @attempt(
+    thing,
+    :deed(:give(guest)),
+    room,
+    "You find {guest.title} in the {room.name}, and hand over {@name(thing)}.",
+  )
 }
 
 fn Game.within_reach(self) -> List<Spot> { [:pockets, :room(@room)] }

@@ -106,3 +106,33 @@ test "a gift and its younger self are told apart" {
     == "You leave Otto's needles in the study."
   expect answer_to("{both}, drop new needles") == "You leave the needles in the study."
 }
+
+const scarf_given = "answer, study, take all, knit scarf, mon, give Ada the scarf"
+const boat_left = "fold boat, leave boat in garden"
+const needles_given = "wed, whittle needles, fri, give new needles to Otto"
+
+test "a memory that comes true is announced" {
+  expect answer_to(scarf_given)
+    == "You find Ada in the parlour, and hand over the scarf.\n✓ Ada's memory of Monday has come true."
+  expect answer_to("{scarf_given}, {needles_given}").ends_with(
+    "✓ Otto's gift has an origin.\nBack at the party, the doorbell is ringing. Type “answer”."
+  )
+}
+
+test "a guest who isn't there can't be given anything" {
+  expect answer_to("study, give wool to Jun") == "Jun isn't in the house on Saturday."
+}
+
+test "the ending is told once, when the last memory comes true" {
+  solved = "answer, {scarf_given}, {boat_left}, {needles_given}"
+  expect answer_to(solved).contains("The End.")
+  expect played("{solved}, look, drop penknife").transcript
+      .count(passage => passage.text.contains("The End."))
+    == 1
+}
+
+test "the ending waits for the last guest, even if their memory is true already" {
+  solved = "{scarf_given}, {boat_left}, {needles_given}"
+  expect not played(solved).story.is_happy()
+  expect answer_to("{solved}, answer").contains("The End.")
+}

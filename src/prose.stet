@@ -86,3 +86,8 @@ pub fn obligation(story: Story, memory: Memory) -> Text {
     :found(room) => "Have {name} in the {room.name}"
   }
 }
+
+pub fn ending(story: Story) -> Text {
+  cast = names.series(story.arrived.map(guest => Text(guest.title)))
+  "Somewhere in the week, a last loose end pulls tight. Every gift has come from somewhere, and every story told in the parlour is true. {cast} raise their glasses, and {story.arrived[0].title} straightens her scarf. “Same time last week?” she says. You find the invitations in your coat, and go out to post them."
+}

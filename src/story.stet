@@ -44,6 +44,11 @@ pub fn Story.has_appeared(self, thing: ThingId) -> Bool {
   @arrived.has(origin.guest)
 }
 
+// Whether the memory has been heard, and has come true.
+pub fn Story.is_settled(self, memory: Memory) -> Bool {
+  @arrived.has(memory.guest) and memory.is_true(@week)
+}
+
 pub fn Story.is_happy(self) -> Bool {
   claim result == every memory in @memories { @arrived.has(memory.guest) and memory.is_true(@week) }
 
@@ -57,7 +62,7 @@ pub fn Story.is_happy(self) -> Bool {
     }
   }
 
-  @memories.all(memory => @arrived.has(memory.guest) and memory.is_true(@week))
+  @memories.all(memory => @is_settled(memory))
 }
 
 pub type Outcome =

@@ -30,6 +30,7 @@ table voice_style(voice: Voice) -> Style {
   :aside    => Style { italic: true }
   :guest    => Style { color: :yellow }
   :refusal  => Style { color: :red, bold: true }
+  :success  => Style { color: :green }
 }
 
 // This runs again after every key, so the state changes only inside a handler.
@@ -126,7 +127,8 @@ fn contents(game: Game, title: Str, spot: Spot) {
 
 fn obligations(story: Story, now: Evening) {
   heard = story.heard()
-  title = "To make happen: {heard.count(memory => not memory.is_true(story.week))}"
+  left = heard.count(memory => not memory.is_true(story.week))
+  title = if story.is_happy() { "It all came true" } else { "To make happen: {left}" }
   ui.panel(title, width: :fixed(pane_width), height: :fill, () => {
     ui.scroll(
       "obligations",
