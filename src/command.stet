@@ -14,6 +14,8 @@ pub type Command =
   | give(Words, Guest)
   | make(Verb?, Words)  // "make" itself has no verb.
   | answer_door
+  | examine(Words)
+  | history(Words)
   | look
   | recall
   | inventory
@@ -104,6 +106,13 @@ fn parse_giving(words: [Text]) -> Command {
   fail Unclear { advice: "To whom? Say “give” with a thing and a guest's name." }
 }
 
+// Cuts a question such as "how do I knit the scarf" down to its object.
+fn topic(words: [Text]) -> Words {
+  words.filter(
+    word => word[..] is not "at" | "to" | "do" | "i" | "make" and Verb.from_name(word) is none
+  )
+}
+
 type Unclear { advice: Text }
 
 pub fn parse(line: Str) -> Command {
@@ -125,7 +134,9 @@ fn parse_words(words: [Text]) -> Command {
     _ if verb_named(verb) is some(known) => parse_making(known, words)
     "answer" | "door" | "open" | "greet" | "wait" | "z" => :answer_door
     "memories" | "remember" | "todo" | "m" => :recall
-    "look" | "l" => :look
+    "look" | "l" if rest is [] | ["around"] => :look
+    "look" | "l" | "examine" | "x" | "how" | "use" => :examine(object_of("look into", topic(rest)))
+    "history" | "trace" => :history(object_of("trace", rest))
     "inventory" | "i" | "pockets" => :inventory
     "help" => :help
     "quit" | "exit" => :quit

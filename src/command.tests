@@ -37,3 +37,9 @@ test "something can be left in a named room" {
   expect parse("leave the kite in the garden") == :drop(["kite"], :garden)
   expect parse("put kite in") == :unclear("In which room?")
 }
+
+test "a question about an object is an examination" {
+  expect parse(each("x scarf", "look at the scarf", "how do I knit a scarf?"))
+    == :examine(["scarf"])
+  expect parse("history of the scarf") == :history(["scarf"])
+}

@@ -1,13 +1,11 @@
 // Works out which recipe a command such as "knit scarf" means, and tells how it goes.
 import ./forms { Form, Verb }
 import ./house { Evening }
-import ./names
+import ./names { nouns_of }
 import ./story { Story }
 import ./week { ThingId }
 
 pub data Job { thing: ThingId, form: Form }
-
-fn nouns_of(form: Form) -> Text { "{form.noun} {form.unripe_noun}" }
 
 // With no verb, the command was "make". That names its result, and never breaks a thing or uses it
 // up.
@@ -21,8 +19,7 @@ fn suits(verb: Verb?, words: [Text], form: Form) -> Bool {
 pub fn jobs_named(story: Story, verb: Verb?, words: [Text]) -> List<Job> {
   var jobs = List<Job>()
   for thing, life in story.week.things {
-    first = life.stages[0].form
-    for form in Form.all.filter(each => each != first and each.lineage().has(first)) {
+    for form in life.stages[0].form.descendants() {
       if not suits(verb, words, form) { continue }
       nouns = "{nouns_of(form)} {nouns_of(form.recipe().source)}"
       if names.could_mean(story, words, thing, nouns) { jobs.push(Job { thing, form }) }

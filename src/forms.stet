@@ -139,8 +139,11 @@ pub table recipe_for(form: Form) -> Recipe? {
 // The recipe for a form that's known to have been made from something.
 pub fn Form.recipe(self) -> Recipe { recipe_for(self) else panic("{@noun} can't be made") }
 
-// The noun without its adjectives, such as "teapot".
-pub fn Form.short_noun(self) -> Text { @noun.words().last() else panic("every form has a noun") }
+// What follows the recipe's verb: "scarf" in "knit the scarf", and "vase" in "mend the vase".
+pub fn Form.object_noun(self) -> Text {
+  named = if @recipe().verb.is_craft { self } else { @recipe().source }
+  named.noun.words().last() else panic("every form has a noun")
+}
 
 pub fn Form.source(self) -> Form? { recipe_for(self)?.source }
 
@@ -154,4 +157,9 @@ pub fn Form.lineage(self) -> List<Form> {
   var forms: List<Form> = [self]
   while forms[0].source() is some(source) { forms.insert(0, source) }
   forms
+}
+
+// Every form that this one can lead to, each before its own products.
+pub fn Form.descendants(self) -> List<Form> {
+  Form.all.filter(form => form != self and form.lineage().has(self))
 }

@@ -20,3 +20,9 @@ test "a form has an unripe name just when it needs to wait" {
   form = each(Form.all)
   expect form.unripe_noun.is_empty() == (form.wait == 0)
 }
+
+test "a form's descendants come after what they're made from" {
+  expect Form.flour.descendants() == [:dough, :loaf, :crusts, :cake, :crumbs]
+  form = each(Form.all)
+  if form.source() is some(source) { expect Int(source) < Int(form) }
+}

@@ -4,6 +4,7 @@ import ./crafting { Job }
 import ./forms { Form, Verb }
 import ./history { Spot }
 import ./house { Evening, Guest, Room }
+import ./journal
 import ./names { capitalized, is_or_are, series }
 import ./passage { Passage, Voice }
 import ./prose
@@ -33,6 +34,8 @@ const help_lines = [
   "take wool, take all, drop wool",
   "knit scarf, make kite, plant bulbs…",
   "give scarf to Ada",
+  "examine wool, how scarf – see recipes",
+  "history scarf – follow one object",
   "answer – let a guest in, at the party",
   "look, pockets, memories, help, quit",
 ]
@@ -91,6 +94,10 @@ fn Game.obey(edit self, order: Command) {
     :give(words, guest) => @give(@find(words, @within_reach()), guest)
     :make(verb, words) => @make(@choose_job(verb, words))
     :answer_door => @greet()
+    :examine(words) => for thing in @subjects(words) {
+      @say(:narrator, journal.prospects(@story, thing, @evening).join("\n"))
+    }
+    :history(words) => @tell_history(words)
     :look => @look()
     :recall => @recall()
     :inventory => @say(:narrator, "You have {@list(:pockets) else "nothing in your pockets"}.")
@@ -152,6 +159,18 @@ fn Game.recall(edit self) {
   }
 }
 
+fn Game.subjects(self, words: Words) -> List<ThingId> {
+  things = journal.subjects(@story, words)
+  if things.is_empty() { fail Advice { text: "That plays no part in your week." } }
+  things
+}
+
+fn Game.tell_history(edit self, words: Words) {
+  for thing in Set.of(@subjects(words).map(each => journal.youngest_self(@story, each))) {
+    for line in journal.life_story(@story, thing) { @say(:narrator, line) }
+  }
+}
+
 fn Game.name(self, thing: ThingId) -> Text { names.name_on(@story, thing, @evening) }
 
 fn Game.list(self, spot: Spot) -> Text? {
@@ -163,10 +182,7 @@ fn Game.is_at(self, thing: ThingId, spots: [Spot]) -> Bool {
   @story.week.things[thing].spot_on(@evening) is some(spot) and spots.has(spot)
 }
 
-fn Game.where_is(self, thing: ThingId) -> Text {
-  name = @name(thing)
-  "{capitalized(name)} {is_or_are(name)} {names.whereabouts(@story, thing, @evening)}."
-}
+fn Game.where_is(self, thing: ThingId) -> Text { names.where_is(@story, thing, @evening) }
 
 // The one object that the words mean, which has to be in one of these spots.
 fn Game.find(self, words: Words, spots: [Spot]) -> ThingId {

@@ -136,3 +136,10 @@ test "the ending waits for the last guest, even if their memory is true already"
   expect not played(solved).story.is_happy()
   expect answer_to("{solved}, answer").contains("The End.")
 }
+
+test "you can ask how to make what a guest mentions, and follow it through the week" {
+  expect answer_to("how scarf").starts_with("The wool is in the study.\n• knit scarf with needles")
+  expect answer_to("{scarf_given}, history scarf").ends_with("Monday: you gave the scarf to Ada.")
+  expect answer_to("answer, history needles").count("Otto brought them") == 1
+  expect answer_to("examine cake") == "That plays no part in your week."
+}

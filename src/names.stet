@@ -43,10 +43,16 @@ pub fn name_on(story: Story, thing: ThingId, evening: Evening) -> Text {
   with_article(story, thing, noun_on(story, thing, evening))
 }
 
-pub fn whereabouts(story: Story, thing: ThingId, evening: Evening) -> Text {
+pub fn where_is(story: Story, thing: ThingId, evening: Evening) -> Text {
+  name = name_on(story, thing, evening)
   life = story.week.things[thing]
-  if life.stage_on(evening).owner is some(guest) { return "with {guest.title}" }
-  place(life.spot_on(evening) else panic("only a guest takes things out of the house"))
+  whereabouts = if life.stage_on(evening).owner is some(guest) {
+    "with {guest.title}"
+  } else {
+    place(life.spot_on(evening) else panic("only a guest takes things out of the house"))
+  }
+
+  "{capitalized(name)} {is_or_are(name)} {whereabouts}."
 }
 
 pub fn place(spot: Spot) -> Text {
@@ -62,8 +68,10 @@ fn qualifiers(story: Story, thing: ThingId) -> Text {
   "old gift present {origin.guest.name} {origin.guest.name}s {origin.guest.name}'s"
 }
 
+pub fn nouns_of(form: Form) -> Text { "{form.noun} {form.unripe_noun}" }
+
 // Whether each of the words is in the phrase.
-pub fn fits(words: [Text], phrase: Str) -> Bool { words.all(word => phrase.words().has(word)) }
+fn fits(words: [Text], phrase: Str) -> Bool { words.all(word => phrase.words().has(word)) }
 
 // Whether the words could mean this object, if it were called by any of these nouns.
 pub fn could_mean(story: Story, words: [Text], thing: ThingId, nouns: Str) -> Bool {

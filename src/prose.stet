@@ -1,5 +1,6 @@
 // What the guests say, and how their memories are put as obligations.
 import ./forms { Form }
+import ./history { Stage }
 import ./house { Evening }
 import ./memory { Memory }
 import ./names { capitalized, it_or_them, with_article }
@@ -40,17 +41,22 @@ table remark(form: Form) -> Str {
   else           => "I won't forget it."
 }
 
-// What a recipe's verb is followed by: "the scarf" for knitting, and "Otto's kite" for flying.
-pub fn object_of(story: Story, thing: ThingId, form: Form) -> Text {
-  recipe = form.recipe()
-  with_article(story, thing, (if recipe.verb.is_craft { form } else { recipe.source }).short_noun())
+fn object_of(story: Story, thing: ThingId, form: Form) -> Text {
+  with_article(story, thing, form.object_noun())
 }
 
-// As in "knitted the scarf with the needles".
-pub fn past_making(story: Story, thing: ThingId, form: Form) -> Text {
-  tool = if form.tool() is some(used) { " with the {used.noun}" } else { "" }
-  "{form.recipe().verb.past} {object_of(story, thing, form)}{tool}"
+// The deed that began this stage, as in "knitted the scarf with the needles".
+pub fn past_deed(story: Story, thing: ThingId, stage: Stage) -> Text {
+  match stage.deed() {
+    :give(guest) => "gave {with_article(story, thing, stage.form.noun)} to {guest.title}"
+    :make(form) => {
+      tool = if form.tool() is some(used) { " with the {used.noun}" } else { "" }
+      "{form.recipe().verb.past} {object_of(story, thing, form)}{tool}"
+    }
+  }
 }
+
+pub fn ready_by(stage: Stage) -> Text { Evening.all.get(stage.ripe_from)?.title else "next week" }
 
 pub fn no_tool(tool: Form, evening: Evening) -> Text {
   "You need the {tool.noun} for that, and there's no sign of {it_or_them(tool.noun)} on {evening.title}."

@@ -1,6 +1,5 @@
 // Tells the player why an act was refused.
 import ./history { Obstacle, Stage }
-import ./house { Evening }
 import ./memory { Memory }
 import ./names { capitalized, is_or_are, it_or_them, with_article }
 import ./passage { Passage }
@@ -64,9 +63,8 @@ fn explain_obstacle(story: Story, act: Act, obstacle: Obstacle) -> List<Passage>
     :wrong_form => "You can't do that with {name}."
     :fixed_in_place => "{capitalized(name)} {is_or_are(name)} best left alone."
     :unripe => {
-      ripe_from = story.week.things[act.thing].stage_on(act.evening).ripe_from
-      until = Evening.all.get(ripe_from)?.title else "next week"
-      "{capitalized(name)} won't be ready until {until}. Leave {it_or_them(name)} to time."
+      stage = story.week.things[act.thing].stage_on(act.evening)
+      "{capitalized(name)} won't be ready until {prose.ready_by(stage)}."
     }
   }
 
@@ -75,11 +73,7 @@ fn explain_obstacle(story: Story, act: Act, obstacle: Obstacle) -> List<Passage>
 
 // What you've done on a later evening is a memory too.
 fn own_memory(story: Story, thing: ThingId, stage: Stage) -> List<Passage> {
-  deed = match stage.deed() {
-    :give(guest) => "gave {with_article(story, thing, stage.form.noun)} to {guest.title}"
-    :make(form) => prose.past_making(story, thing, form)
-  }
-
+  deed = prose.past_deed(story, thing, stage)
   [
     Passage { voice: :refusal, text: "That isn't how it happened. You were there yourself." },
     Passage { voice: :guest, text: "You: “On {stage.since.title} I {deed}.”" },

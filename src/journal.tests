@@ -1,0 +1,62 @@
+import ./samples { gift_needles, give, leave, make, sample_story, sticks, week_of, wool }
+import ./week { Act }
+
+fn after(start: Story, acts: [Act]) -> Story {
+  var story = copy start
+  while story.at_the_door() is not none { story.answer_door() }
+  for act in acts { expect story.attempt(act) == :done }
+  story
+}
+
+fn with_only(forms: [Form]) -> Story {
+  Story.new(week_of(forms), []) else panic("there's nothing to finish")
+}
+
+test "something that doesn't exist yet leads to its material" {
+  expect subjects(sample_story(), ["scarf"]) == [wool]
+  expect subjects(after(sample_story(), []), ["needles"]) == [sticks, gift_needles]
+}
+
+test "an object's prospects list its recipes, with their tools and waits" {
+  expect prospects(with_only([:paper]), 0, :monday) == [
+    "The paper is in the study.",
+    "• build kite with glue, wait 1 evening",
+    "  then fly kite",
+    "• fold boat",
+    "  then sail boat",
+  ]
+}
+
+test "a life story has every deed, wait and move in order" {
+  story = after(with_only([:bulbs, :trowel]), [
+    make(:monday, 0, :tulips),
+    leave(:saturday, 0, :hall),
+    make(:friday, 0, :bouquet),
+    leave(:friday, 0, :kitchen),
+  ])
+  expect life_story(story, 0) == [
+    "Saturday: the bulbs lay in the study.",
+    "Saturday: you put the bulbs in the hall.",
+    "Monday: you planted the bulbs with the trowel.",
+    "Friday: the tulips were ready.",
+    "Friday: you picked the tulips.",
+    "Friday: you put the bouquet in the kitchen.",
+  ]
+}
+
+test "a gift's life runs from its material, through the week and back to the party" {
+  made = after(sample_story(), [make(:wednesday, sticks, :needles)])
+  expect youngest_self(made, gift_needles) == sticks
+  expect life_story(made, sticks)[2] == "○ Still to come, on Friday: Give Otto the new needles."
+  expect life_story(
+    after(made, [give(:friday, sticks, :otto), leave(:monday, gift_needles, :hall)]),
+    sticks,
+  )
+    == [
+      "Saturday: the sticks lay in the study.",
+      "Wednesday: you whittled the needles with the penknife.",
+      "Friday: you gave the needles to Otto.",
+      "Saturday again: Otto brought them to the party.",
+      "Monday: you put Otto's needles in the hall.",
+    ]
+}
