@@ -19,6 +19,7 @@ pub type Command =
   | look
   | recall
   | inventory
+  | hint
   | help
   | quit
   | unclear(Text)  // with what to tell the player
@@ -138,6 +139,7 @@ fn parse_words(words: [Text]) -> Command {
     "look" | "l" | "examine" | "x" | "how" | "use" => :examine(object_of("look into", topic(rest)))
     "history" | "trace" => :history(object_of("trace", rest))
     "inventory" | "i" | "pockets" => :inventory
+    "hint" => :hint
     "help" => :help
     "quit" | "exit" => :quit
     else =>

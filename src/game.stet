@@ -2,6 +2,7 @@
 import ./command { Command, Words }
 import ./crafting { Job }
 import ./forms { Form, Verb }
+import ./guide { Position }
 import ./history { Spot }
 import ./house { Evening, Guest, Room }
 import ./journal
@@ -37,7 +38,7 @@ const help_lines = [
   "examine wool, how scarf – see recipes",
   "history scarf – follow one object",
   "answer – let a guest in, at the party",
-  "look, pockets, memories, help, quit",
+  "look, pockets, memories, hint, help, quit",
 ]
 
 pub fn Game.new(take story: Story) -> Game {
@@ -101,6 +102,7 @@ fn Game.obey(edit self, order: Command) {
     :look => @look()
     :recall => @recall()
     :inventory => @say(:narrator, "You have {@list(:pockets) else "nothing in your pockets"}.")
+    :hint => @say(:aside, @hint())
     :help => for help in help_lines { @say(:aside, help) }
     :quit => @has_quit = true
     :unclear(text) => fail Advice { text }
@@ -169,6 +171,16 @@ fn Game.tell_history(edit self, words: Words) {
   for thing in Set.of(@subjects(words).map(each => journal.youngest_self(@story, each))) {
     for line in journal.life_story(@story, thing) { @say(:narrator, line) }
   }
+}
+
+pub fn Game.position(self) -> Position { Position { evening: @evening, room: @room } }
+
+fn Game.hint(self) -> Text {
+  next = guide.hint(@story, @position()) else return "There's nothing left to do but enjoy it."
+  act = guide.next_act(@story) else return "Someone is at the door. Type “{next}”."
+  goal = guide.final_command(@story, act)
+  if goal == next { return "Try “{goal}”." }
+  "On {act.evening.title} you could “{goal}”. First, “{next}”."
 }
 
 fn Game.name(self, thing: ThingId) -> Text { names.name_on(@story, thing, @evening) }

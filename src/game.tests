@@ -143,3 +143,10 @@ test "you can ask how to make what a guest mentions, and follow it through the w
   expect answer_to("answer, history needles").count("Otto brought them") == 1
   expect answer_to("examine cake") == "That plays no part in your week."
 }
+
+test "a hint gives the next goal, and the next command toward it" {
+  expect answer_to("answer, hint") == "On Saturday you could “knit scarf”. First, “study”."
+  expect answer_to("answer, study, hint") == "Try “knit scarf”."
+  expect answer_to("{scarf_given}, {needles_given}, hint")
+    == "Someone is at the door. Type “answer”."
+}

@@ -4,15 +4,15 @@ import io
 import screen_io { ScreenIo }
 import terminal
 import extra/term_ui as ui
-import ./game { Game }
 import ./party
-import ./story { Story }
 import ./view { App }
+import ./walkthrough
 
 // A typed story at a birthday party where the guests arrive from next week.
 data Options {
   party: party.Seed?,  // play this party, and not a random one
-}
+  solution: Bool,      // print the commands that complete the party, and don't play it
+} where party is not none or not solution, "--solution needs --party"
 
 Options is cli.Cli { party as "-p --party NUMBER" }
 
@@ -38,9 +38,13 @@ fn run_on_screen(edit app: App) -> ui.Ending {
 fn main() -> u8 {
   options = cli.read<Options>("guests") catch e { return cli.report(e) }
   seed = options.party else party.Seed(Random.below(random_parties))
-  generated = party.generate(seed)
-  story = Story.new(generated.week, generated.memories) else panic("it was rehearsed")
-  var app = App { game: Game.new(story), seed }
+  prepared = walkthrough.prepare(seed)
+  if options.solution {
+    for line in prepared.commands { Console.print(line) }
+    return 0
+  }
+
+  var app = App { game: prepared.game, seed }
   ending = run_on_screen(edit app) catch e {
     return io.report(1, "guests: can't use the terminal: {e}")
   }

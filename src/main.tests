@@ -36,3 +36,15 @@ test "it says so if there's no terminal" {
   Terminal.attached = false
   expect main() == 1 and Log.lines.any(line => line.contains("can't use the terminal"))
 }
+
+test "--solution prints the party's commands, and needs no terminal" {
+  Terminal.attached = false
+  Env.arguments = ["--party", "7", "--solution"]
+  expect main() == 0 and Stdout.out == "{walkthrough.prepare(7).commands.join("\n")}\n".bytes
+}
+
+test "a solution needs a party, and a party's number has to be in range" {
+  Env.arguments =
+    each("--solution", "--party -1", "--party 4294967296").words().map(word => Text(word))
+  expect main() == 2
+}

@@ -1,9 +1,7 @@
-// Types into the built program, PROGRAM, on a terminal of its own, and checks what it draws.
-//
-// Keep this to starting, a key or two and quitting. Test whole screens with a ui.Session.
+// Plays a whole party in the built program, PROGRAM, on a terminal of its own, by typing the
+// solution that the program prints for it.
 import exec
 import net
-import settings
 import tasks
 import extra/tui
 
@@ -16,7 +14,9 @@ fn wait_for(terminal: net.Conn, edit screen: tui.Pane, text: Str) {
 }
 
 fn main() {
-  program = settings.program("PROGRAM") else panic("PROGRAM isn't set")
+  program = Env.get("PROGRAM") else panic("PROGRAM isn't set")
+  last_party: List<Text> = [copy Str(program), "--party", "4294967295"]
+  solution = exec.output(exec.any_command(last_party + ["--solution"]))
   options = exec.Start {
     input: :terminal,
     output: :terminal,
@@ -25,13 +25,12 @@ fn main() {
     input_permit: exec.any_input(),
   }
 
-  // To pass arguments, write "{program} ARG" in place of `program`.
-  :started(child) = exec.start(program, options) else panic("it didn't start")
+  :started(child) = exec.start(exec.any_command(last_party), options) else panic("it didn't start")
   terminal = Exec.stream(child, :input) else panic("it has no terminal")
   var screen = tui.Pane.new(80, 24, 0)
-  wait_for(terminal, edit screen, "your birthday")
-  terminal.add("kitchen\r".bytes)
-  wait_for(terminal, edit screen, "The oven")
+  wait_for(terminal, edit screen, "Thank you for the scarf!")
+  for line in solution.lines() { terminal.add("{line}\r".bytes) }
+  wait_for(terminal, edit screen, "The End.")
   terminal.add("quit\r".bytes)
 
   // Read to the end, since it can't end while the terminal's buffer is full.
