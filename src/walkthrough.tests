@@ -1,3 +1,9 @@
+import random
+import ./forms { Form }
+import ./history { Spot }
+import ./house { Evening, Room }
+import ./prose
+
 test "a party's own commands complete it, with nothing refused or misunderstood" (seed: Seed) {
   Walkthrough { game: start, commands } = prepare(seed)
   var game = copy start
@@ -15,4 +21,97 @@ test "a party's own commands complete it, with nothing refused or misunderstood"
 test "commands that stop short don't complete a party" {
   Walkthrough { game, commands } = prepare(1)
   expect not completes(game, commands[..commands.size - 1])
+}
+
+// A command that a meddling player might type. It's aimed at what's really in the house, since
+// random words would never get past the parser.
+fn meddle(game: Game, edit rng: random.Rng) -> Text {
+  story = game.story
+  thing = story.week.things[rng.below(story.week.things.size)].stage_on(game.evening).form
+  age = ["", "", "old ", "new "][rng.below(4)]
+  room = Room.all[rng.below(Room.all.size)].name
+  match rng.below(10) {
+    0 => Evening.all[rng.below(Evening.all.size)].name
+    1 => room
+    2 => "take all"
+    3 => "leave {age}{thing.noun} in {room}"
+    4 => "give {age}{thing.noun} to {story.memories[rng.below(story.memories.size)].guest.name}"
+    5 => "{["examine", "history", "make"][rng.below(3)]} {thing.noun}"
+    6 => guide.hint(story, game.position()) else "look"
+    else => {
+      form = rng.choice(thing.products()) else return "take {age}{thing.noun}"
+      "{form.recipe().verb.name} {age}{form.object_noun()}"
+    }
+  }
+}
+
+// What a player would find on this evening: each object's form, readiness and place.
+fn snapshot(story: Story, evening: Evening) -> List<(Form, Bool, Spot?)> {
+  story.week.things.map(life => {
+    (life.stage_on(evening).form, life.stage_on(evening).is_ripe(evening), life.spot_on(evening))
+  })
+}
+
+fn check_command(before: Game, after: Game) {
+  said = after.transcript[before.transcript.size..]
+  for memory in before.story.memories {
+    expect after.story.memories.has(memory)
+    if memory.is_true(before.story.week) { expect memory.is_true(after.story.week) }
+  }
+
+  for evening in Evening.all[..before.evening.number()] {
+    expect snapshot(after.story, evening) == snapshot(before.story, evening)
+  }
+
+  // "take all" can take one thing and be refused another.
+  if said.find_where(passage => passage.voice == :refusal) is some(at) {
+    expect said[0].text == "take all" or after.story.week == before.story.week
+    quote = said[at + 1].text
+    expect quote.starts_with("You: “On ")
+      or after.story.heard().any(memory => prose.quote(after.story, memory) == quote)
+  }
+
+  expect said.any(passage => passage.text.starts_with("The End."))
+    == (after.story.is_happy() and not before.story.is_happy())
+}
+
+// Everything that was made had a tool, which was made no later and given away no earlier.
+fn check_tools(story: Story) {
+  for life in story.week.things {
+    for made in life.stages[1..].filter(stage => stage.owner is none) {
+      tool = made.form.tool() else continue
+      day = made.since.number()
+      expect story.week.things.any(other => {
+        other.stages.any(stage => stage.form == tool and stage.since.number() <= day)
+          and other.stages.all(stage => stage.owner is none or stage.since.number() >= day)
+      })
+    }
+  }
+}
+
+test "however a player meddles, the rules hold, and the hints then finish the story" (
+  seed: Seed,
+  luck: u32,
+  moves: u8,
+) {
+  var game = prepare(seed).game, rng = random.new(luck)
+  for _ in 0..moves {
+    before = copy game
+    game.enter(meddle(game, edit rng))
+    check_command(before, game)
+  }
+
+  for _ in 0..200 {
+    game.enter(guide.hint(game.story, game.position()) else break)
+  }
+
+  expect game.story.is_happy()
+  check_tools(game.story)
+}
+
+test "no typed line upsets the game" (seed: Seed, verb: u8, rest: Text) {
+  verbs = ["", "take", "drop", "give ada", "make", "knit", "examine", "history", "go"]
+  var game = prepare(seed).game
+  game.enter("{verbs[verb % verbs.size]} {rest}")
+  expect game.transcript.last()?.voice != :typed or game.has_quit
 }
