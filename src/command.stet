@@ -18,6 +18,7 @@ pub type Command =
   | history(Words)
   | look
   | recall
+  | ask(Guest)
   | inventory
   | hint
   | help
@@ -56,6 +57,8 @@ fn evening_named(word: Str) -> Evening? {
   if word == "party" { return :saturday }
   Evening.all.first_where(evening => word.size >= 3 and evening.name.starts_with(word))
 }
+
+fn guest_named(words: [Text]) -> Guest? { words.filter_map(word => Guest.from_name(word)).first() }
 
 fn parse_destination(words: [Text]) -> Command? {
   for word in words {
@@ -135,6 +138,8 @@ fn parse_words(words: [Text]) -> Command {
     _ if verb_named(verb) is some(known) => parse_making(known, words)
     "answer" | "door" | "open" | "greet" | "wait" | "z" => :answer_door
     "memories" | "remember" | "todo" | "m" => :recall
+    "ask" | "talk" | "examine" | "x" | "look" if guest_named(rest) is some(guest) => :ask(guest)
+    "ask" | "talk" => :unclear("Name a guest, as in “ask Ada”.")
     "look" | "l" if rest is [] | ["around"] => :look
     "look" | "l" | "examine" | "x" | "how" | "use" => :examine(object_of("look into", topic(rest)))
     "history" | "trace" => :history(object_of("trace", rest))

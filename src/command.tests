@@ -43,3 +43,8 @@ test "a question about an object is an examination" {
     == :examine(["scarf"])
   expect parse("history of the scarf") == :history(["scarf"])
 }
+
+test "a guest can be asked what they remember" {
+  expect parse(each("talk to Ada", "ask ada about the scarf", "look at Ada")) == :ask(:ada)
+  expect parse("examine Ada's kite") == :examine(["ada's", "kite"])
+}

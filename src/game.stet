@@ -6,6 +6,7 @@ import ./guide { Position }
 import ./history { Spot }
 import ./house { Evening, Guest, Room }
 import ./journal
+import ./memory { Memory }
 import ./names { capitalized, is_or_are, series }
 import ./passage { Passage, Voice }
 import ./prose
@@ -26,8 +27,7 @@ type Advice { text: Text }
 
 const opening = "It's Saturday, it's your birthday, and the invitations are still in your coat. You'll post them next week. The doorbell rings anyway."
 
-const first_advice =
-  "You haven't given her a scarf. Not yet. Type “answer” to let the next guest in, or “help”."
+const first_advice = "She's wearing it, and you've never seen it before. Try “how scarf”, or “answer” to let the next guest in."
 
 const help_lines = [
   "kitchen, garden… – walk to a room",
@@ -37,7 +37,7 @@ const help_lines = [
   "give scarf to Ada",
   "examine wool, how scarf – see recipes",
   "history scarf – follow one object",
-  "answer – let a guest in, at the party",
+  "answer, ask Ada – hear from the guests",
   "look, pockets, memories, hint, help, quit",
 ]
 
@@ -100,7 +100,8 @@ fn Game.obey(edit self, order: Command) {
     }
     :history(words) => @tell_history(words)
     :look => @look()
-    :recall => @recall()
+    :recall => @recall(@story.heard())
+    :ask(guest) => @ask(guest)
     :inventory => @say(:narrator, "You have {@list(:pockets) else "nothing in your pockets"}.")
     :hint => @say(:aside, @hint())
     :help => for help in help_lines { @say(:aside, help) }
@@ -154,8 +155,25 @@ fn Game.introduce(edit self, guest: Guest) {
   }
 }
 
-fn Game.recall(edit self) {
-  for memory in @story.heard() {
+fn Game.ask(edit self, guest: Guest) {
+  _ = @room_of(guest)
+  if @evening != :saturday {
+    return @say(
+      :narrator,
+      "This is {@evening.title}'s {guest.title}, who hasn't been to your party yet and has no idea what you mean.",
+    )
+  }
+
+  @recall(@story.heard().filter(memory => memory.guest == guest))
+}
+
+fn Game.room_of(self, guest: Guest) -> Room {
+  Room.all.first_where(room => @story.guests_in(@evening, room).has(guest))
+    else fail Advice { text: "{guest.title} isn't in the house on {@evening.title}." }
+}
+
+fn Game.recall(edit self, take memories: List<Memory>) {
+  for memory in memories {
     mark = if memory.is_true(@story.week) { "✓" } else { "○" }
     @say(:guest, "{mark} {prose.quote(@story, memory)}")
   }
@@ -200,7 +218,9 @@ fn Game.where_is(self, thing: ThingId) -> Text { names.where_is(@story, thing, @
 fn Game.find(self, words: Words, spots: [Spot]) -> ThingId {
   named = names.matches(@story, words, @evening)
   if named.is_empty() {
-    fail Advice { text: "You can't find any {words.join(" ")} in the house on {@evening.title}." }
+    name = words.join(" ")
+    tip = if journal.subjects(@story, words).is_empty() { "" } else { " Try “how {name}”." }
+    fail Advice { text: "You have no {name} on {@evening.title}.{tip}" }
   }
 
   @choose(named, spots)
@@ -235,8 +255,7 @@ fn Game.drop(edit self, thing: ThingId, room: Room) {
 }
 
 fn Game.give(edit self, thing: ThingId, guest: Guest) {
-  room = Room.all.first_where(each => @story.guests_in(@evening, each).has(guest))
-    else fail Advice { text: "{guest.title} isn't in the house on {@evening.title}." }
+  room = @room_of(guest)
   @attempt(
     thing,
     :deed(:give(guest)),

@@ -37,7 +37,7 @@ test "you're told where something is if you can't reach it" {
 }
 
 test "a gift isn't in the house until its bringer is" {
-  expect answer_to("drop needles") == "You can't find any needles in the house on Saturday."
+  expect answer_to("drop needles") == "You have no needles on Saturday. Try “how needles”."
 }
 
 test "the story opens with thanks for the scarf" {
@@ -149,4 +149,10 @@ test "a hint gives the next goal, and the next command toward it" {
   expect answer_to("answer, study, hint") == "Try “knit scarf”."
   expect answer_to("{scarf_given}, {needles_given}, hint")
     == "Someone is at the door. Type “answer”."
+}
+
+test "only the guests at the party remember the week" {
+  expect answer_to("answer, ask Ada").starts_with("○ Ada: “Thank you for the scarf!")
+  expect answer_to("mon, ask Ada").starts_with("This is Monday's Ada")
+  expect answer_to("ask Jun") == "Jun isn't in the house on Saturday."
 }
