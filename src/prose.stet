@@ -89,6 +89,7 @@ pub fn obligation(story: Story, memory: Memory) -> Text {
     :brought(_) => "Give {guest} the new {memory.form.noun}"
     :watched =>
       "{capitalized(memory.form.recipe().verb.name)} {object_of(story, memory.thing, memory.form)}"
+    :found(room) if memory.form.kind != :fixture => "Leave {name} in the {room.name}"
     :found(room) => "Have {name} in the {room.name}"
   }
 }

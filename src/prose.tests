@@ -16,6 +16,6 @@ test "each memory is put as something to do" {
     "Give Ada the scarf",
     "Give Otto the new needles",
     "Whittle the needles",
-    "Have the boat in the garden",
+    "Leave the boat in the garden",
   ]
 }

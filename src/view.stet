@@ -13,7 +13,7 @@ import ./story { Story }
 
 pub data App { game: Game, seed: Seed, draft: Text = "", earlier_lines: List<Text> = [] }
 
-const pane_width = 32
+const widest_pane = 44
 const faint = Style { dim: true }
 
 table evening_color(evening: Evening) -> tui.Color {
@@ -51,14 +51,14 @@ pub fn show(edit app: App) {
     ui.label("party {app.seed} ", style: faint)
   })
 
-  ui.row(height: :fill, () => {
+  ui.with_size((columns, _) => ui.row(height: :fill, () => {
     ui.column(width: :fill, () => {
       scene(app.game)
       transcript(app.game)
     })
 
-    obligations(app.game.story, app.game.evening)
-  })
+    obligations(app.game.story, app.game.evening, min(columns * 2 / 5, widest_pane))
+  }))
 
   command_line(edit app)
   ui.label(" Tab next evening · PgUp/PgDn scroll · help · quit", style: faint)
@@ -125,11 +125,11 @@ fn contents(game: Game, title: Str, spot: Spot) {
   })
 }
 
-fn obligations(story: Story, now: Evening) {
+fn obligations(story: Story, now: Evening, width: Size) {
   heard = story.heard()
   left = heard.count(memory => not memory.is_true(story.week))
   title = if story.is_happy() { "It all came true" } else { "To make happen: {left}" }
-  ui.panel(title, width: :fixed(pane_width), height: :fill, () => {
+  ui.panel(title, width: :fixed(width), height: :fill, () => {
     ui.scroll(
       "obligations",
       takes_focus: false,

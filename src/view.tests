@@ -1,8 +1,10 @@
 // A Session runs the view with no terminal.
 
 import ./samples { sample_story }
+import ./walkthrough
 
 const shift_tab = "\x1b[Z"
+const page_up = "\x1b[5~"
 const up = "\x1b[A"
 
 fn render(edit session: ui.Session, edit app: App) -> Text {
@@ -43,4 +45,33 @@ test "each thing that a guest says or brings is added to the side pane" {
   expect second.contains("◇ Give Otto the new needles") and second.contains("○ Whittle the needles")
   expect second.contains("To make happen: 3") and second.contains("The doorbell!")
   expect not after_typing("answer\ranswer\r").1.contains("The doorbell!")
+}
+
+test "every obligation of a party fits on an 80 by 24 screen, and is ticked by the end" (
+  seed: Seed,
+) {
+  prepared = walkthrough.prepare(seed)
+  var app = App { game: prepared.game, seed }, session = ui.Session.new((80, 24))
+  for line in prepared.commands { app.game.enter(line) }
+  screen = render(edit session, edit app)
+  expect screen.count("│✓ ") == app.game.story.memories.size
+  expect screen.contains("It all came true") and screen.contains("The End.")
+}
+
+test "Page Up scrolls the story back, and the next command returns to its end" {
+  long = "help\r".repeat(2)
+  expect not after_typing(long).1.contains("Guests From Next Week")
+  var app = App { game: Game.new(sample_story()), seed: 1 }, session = ui.Session.new((80, 24))
+  session.send_keys(long + page_up.repeat(4))
+  expect render(edit session, edit app).contains("Guests From Next Week")
+  session.send_keys("kitchen\r")
+  expect render(edit session, edit app).contains("The oven is warm")
+}
+
+test "the game can be played on a screen of any size" (columns: u8, rows: u8) {
+  var app = App { game: Game.new(sample_story()), seed: 1 }
+  var session = ui.Session.new((columns, rows))
+  session.send_keys("answer\rstudy\r")
+  _ = render(edit session, edit app)
+  expect app.game.room == :study
 }
