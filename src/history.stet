@@ -133,6 +133,21 @@ pub fn History.move(edit self, evening: Evening, spot: Spot) {
     if other.number() < evening.number() { @spot_on(other) == (old self).spot_on(other) }
   }
 
+  claim every later: Evening {
+    spec is_untouched = every number in evening.number() + 1..=later.number() {
+      @moves[number] is none
+    }
+
+    spec is_still_yours = @stage_on(later).owner is none
+    if succeeds and evening.number() < later.number() and is_untouched and is_still_yours {
+      @spot_on(later) == spot
+    }
+  }
+
+  claim every other: Evening {
+    if other != evening { @moves[other.number()] == (old @moves)[other.number()] }
+  }
+
   stage = @stage_on(evening)
   if stage.owner is some(guest) { fail Obstacle.given_away(guest) }
   if stage.form.kind == :fixture { fail Obstacle.fixed_in_place }
