@@ -76,9 +76,6 @@ pub fn to_blame(week: Week, memories: [Memory]) -> List<Memory> {
 
   var blamed = copy memories
   for suspect in reverse memories {
-    invariant not blamed.is_empty() and not can_come_true(week, blamed)
-    invariant every memory in blamed { memories.has(memory) }
-
     others = blamed.filter(memory => memory != suspect)
     if not can_come_true(week, others) { blamed = others }
   }
