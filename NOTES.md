@@ -19,3 +19,18 @@
 5. What I change on one evening carries forward to the later ones, and never back.
 6. The story ends happily when every gift has an origin and every memory has come true, and not
    before. A gift can't be its own origin.
+
+## Other rules
+- A party has five guests and two gifts, one of which is a tool. You choose when to answer the door,
+  and doing so from a later evening takes you back to the party.
+- An action happens after everything else that you've done on that evening.
+- Your pockets carry forward like any room. Only a guest can carry something back.
+- Making something or giving it away is a memory of your own, which an earlier evening can't undo.
+  Picking things up and putting them down isn't, and gives way to what you do on an earlier evening.
+- A thing that dries, rises, sets or grows can't be used or given for one or two evenings.
+- Tools and materials have to be in your pockets or in the room. You then walk by yourself to where
+  the work is done, or to the guest.
+- A guest visits on just the evenings that they remember. Anything that no memory needs can be given
+  to any guest who's in the house.
+- A thing that a guest "came across" has to be in that room, and ready, at the end of that evening.
+- A party's number is from 0 to 4,294,967,295. Nothing is saved.
