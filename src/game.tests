@@ -1,15 +1,22 @@
 import ./samples { sample_story }
+import ./walkthrough
 
-// The sample party after these commands, which are separated by commas.
-fn played(commands: Str) -> Game {
-  var game = Game.new(sample_story())
+// The game after these commands, which are separated by commas. It's the sample party, unless one
+// is given by its number.
+fn played(commands: Str, party: u32? = none) -> Game {
+  var game = if party is some(seed) {
+    walkthrough.prepare(seed).game
+  } else {
+    Game.new(sample_story())
+  }
+
   for line in commands.split(',') { game.enter(line) }
   game
 }
 
 // What the last of the commands is answered with, a passage to a line.
-fn answer_to(commands: Str) -> Text {
-  transcript = played(commands).transcript
+fn answer_to(commands: Str, party: u32? = none) -> Text {
+  transcript = played(commands, party).transcript
   typed =
     transcript.find_last_where(passage => passage.voice == :typed) else panic("nothing was typed")
   transcript[typed + 1..].map(passage => passage.text).join("\n")
@@ -89,6 +96,30 @@ test "you're asked what to make if there's a choice" {
 test "a refusal quotes the memory, and leaves you where you were" {
   expect answer_to("answer, study, knit mittens").contains("Ada: “Thank you for the scarf!")
   expect played("answer, study, knit mittens").room == :study
+}
+
+const all_in = "answer, answer, answer, answer"
+
+test "a refusal says who has the tool, if it must have been lent by then" {
+  knitting = "{all_in}, wednesday, knit scarf"
+  expect answer_to(knitting, party: 14).lines() == [
+    "That isn't how it happened. Mabel has the needles by then.",
+    "Mabel: “Thanks for lending me the needles on Monday. I'll try to have them back by last week.”",
+  ]
+  expect played(knitting, party: 14).story.week == played(all_in, party: 14).story.week
+}
+
+test "a refusal's reason goes with the memory that's quoted" {
+  building = "{all_in}, kitchen, take glue, hall, wednesday, build birdhouse"
+  expect answer_to(building, party: 5).starts_with(
+    "That isn't how it happened. Jun has the glue by then.\nJun: “Thanks for lending me the glue"
+  )
+  too_late = answer_to("{building}, friday, build birdhouse", party: 5)
+  expect too_late.starts_with("That isn't how it happened. Tonight is too late.\nAda:")
+    and too_late.contains("the birdhouse")
+  needed = answer_to("{all_in}, monday, study, give brush to Ada", party: 7)
+  expect needed.starts_with("That isn't how it happened. You'll be needing that.\nNoor:")
+    and needed.contains("the portrait")
 }
 
 test "a guest whom you're about to contradict is heard first" {

@@ -1,8 +1,16 @@
-import ./samples { give, gift_needles, make, paper, sample_story, sticks, wool }
+import ./samples {
+  give, gift_needles, make, needles_origin, paper, remembers, sample_story, scarf_thanks, sticks,
+  wool,
+}
+
+// The sample's house, with other memories.
+fn remembering(take memories: List<Memory>) -> Story {
+  Story.new(sample_story().week, memories) else panic("it can be finished")
+}
 
 // Why the last of these acts is refused, a passage to a line.
-fn refusal_of(acts: [Act]) -> Text {
-  var story = sample_story()
+fn refusal_of(acts: [Act], start: Story = sample_story()) -> Text {
+  var story = copy start
   while story.at_the_door() is not none { story.answer_door() }
   for act in acts[..acts.size - 1] { expect story.attempt(act) == :done }
   act = acts[acts.size - 1]
@@ -24,6 +32,26 @@ test "a refusal gives the link to the memory, if that isn't plain" {
     .starts_with("That isn't how it happened. You'll be needing that.\nAda:")
   expect refusal_of([make(:friday, sticks, :needles)])
     .starts_with("That isn't how it happened.\nOtto:")
+}
+
+const gift_given_away = give(:saturday, gift_needles, :ada)
+
+test "a tool that a guest will bring back has gone to them, as if it were lent" {
+  story = remembering([
+    remembers(:ada, :friday, wool, :scarf, :received),
+    remembers(:otto, :monday, sticks, :needles, :brought(gift_needles)),
+  ])
+  acts = [gift_given_away, make(:saturday, sticks, :needles), make(:wednesday, wool, :scarf)]
+  expect refusal_of(acts, story)
+    .starts_with("That isn't how it happened. Otto has the needles by then.\nOtto:")
+}
+
+test "a tool's material is needed if you burn it, and isn't if you only make the tool too late" {
+  story = remembering([scarf_thanks, needles_origin])
+  expect refusal_of([gift_given_away, make(:wednesday, sticks, :embers)], story)
+    == "That isn't how it happened. You'll be needing that.\n{scarf_quote}"
+  expect refusal_of([gift_given_away, make(:wednesday, sticks, :needles)], story)
+    == "That isn't how it happened. Tonight is too late.\n{scarf_quote}"
 }
 
 test "your own memory of a later evening is quoted too" {
