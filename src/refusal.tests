@@ -1,6 +1,13 @@
+import random
+import ./forms { Form }
+import ./history { History }
+import ./house { Evening }
+import ./party { Seed }
+import ./planner
+import ./week { Week }
 import ./samples {
-  give, gift_needles, make, needles_origin, paper, remembers, sample_story, scarf_thanks, sticks,
-  wool,
+  give, gift_needles, leave, make, needles_origin, paper, remembers, sample_story, scarf_thanks,
+  sticks, wool,
 }
 
 // The sample's house, with other memories.
@@ -64,4 +71,78 @@ test "your own memory of a later evening is quoted too" {
 test "a gift that's handed back would never have been made" {
   expect refusal_of([give(:friday, gift_needles, :otto)])
     .starts_with("Then Otto's needles would go round and round, and never have been made.\nOtto:")
+}
+
+// Whether the memories could still come true after the act.
+fn would_work(week: Week, act: Act, memories: [Memory]) -> Bool {
+  planner.can_come_true(week.after(act) catch _ { return false }, memories)
+}
+
+fn with_spare(week: Week, form: Form) -> Week {
+  Week { things: week.things + [History.new(form, :pockets)] }
+}
+
+// Judges a reason by what it tells the player to do, since that has to rescue the quoted memories.
+fn check_reason(story: Story, act: Act, quoted: [Memory], reason: Str) {
+  if act.change is :deed(:make(form)) and form.tool() is some(tool) {
+    if would_work(with_spare(story.week, tool), act, quoted) {
+      [loan] = quoted else panic("one memory takes a tool away")
+      expect loan.form == tool and loan.final_change() == :deed(:give(loan.guest))
+      expect loan.evening.number() < act.evening.number()
+      expect reason == " {loan.guest.title} has the {tool.noun} by then."
+      return
+    }
+  }
+
+  works_earlier = Evening.all[..act.evening.number()].any(
+    evening => would_work(story.week, Act { ..act, evening }, quoted)
+  )
+  if reason == " Tonight is too late." {
+    expect works_earlier
+  } else if reason == " You'll be needing that." {
+    form = story.week.things[act.thing].stage_on(act.evening).form
+    expect would_work(with_spare(story.week, form), act, quoted)
+
+    // Making what the memory needs doesn't use anything up.
+    expect act.change is :deed(:give(_)) or not works_earlier
+  } else {
+    // Only a quote about the very thing speaks for itself.
+    expect reason == "" and quoted.any(memory => memory.thing == act.thing)
+  }
+}
+
+// Everything that could be done to this object, on any evening.
+fn acts_on(story: Story, thing: ThingId) -> List<Act> {
+  Evening.all.flat_map(evening => {
+    products = story.week.things[thing].stage_on(evening).form.products()
+    products.map(form => make(evening, thing, form))
+      + [give(evening, thing, story.memories[0].guest), leave(evening, thing, :hall)]
+  })
+}
+
+test "the reason for a refusal is true of what was tried and of what's quoted" (
+  seed: Seed,
+  luck: u32,
+) {
+  rehearsed = party.generate(seed)
+  var story = Story.new(rehearsed.week, rehearsed.memories) else panic("it can be finished")
+  var rng = random.new(luck)
+  for _ in 0..rng.below(6) { story.answer_door() }
+
+  // The gift tool hides most of what can go wrong with making its younger self.
+  gift_tool = story.week.ids().first_where(thing => story.origin_of(thing) is not none)
+    else panic("every party has one")
+  _ = story.attempt(give(Evening.all[rng.below(4)], gift_tool, story.memories[0].guest))
+  for _ in 0..rng.below(12) {
+    acts = acts_on(story, rng.below(story.week.things.size))
+    _ = story.attempt(acts[rng.below(acts.size)])
+  }
+
+  for act in story.week.ids().flat_map(thing => acts_on(story, thing)) {
+    var tried = copy story
+    outcome = tried.attempt(act)
+    :contradicts(quoted) = outcome else continue
+    reason = explain(tried, act, outcome)[0].text.trim_prefix("That isn't how it happened.")
+    check_reason(story, act, quoted, reason)
+  }
 }
