@@ -19,6 +19,7 @@
 5. What I change on one evening carries forward to the later ones, and never back.
 6. The story ends happily when every gift has an origin and every memory has come true, and not
    before. A gift can't be its own origin.
+7. The reason given with a refusal is true of what I tried and of the memory that's quoted.
 
 ## Other rules
 - A party has five guests and two gifts, one of which is a tool. You choose when to answer the door,
@@ -33,4 +34,7 @@
 - A guest visits on just the evenings that they remember. Anything that no memory needs can be given
   to any guest who's in the house.
 - A thing that a guest "came across" has to be in that room, and ready, at the end of that evening.
+- A refusal says “Mabel has the needles by then” if the recipe's tool must have gone to her on an
+  earlier evening, and “Tonight is too late” if the memory needs what you're making, but sooner. It
+  says “You'll be needing that” only if the memory needs what you'd part with or use up.
 - A party's number is from 0 to 4,294,967,295. Nothing is saved.

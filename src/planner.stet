@@ -19,7 +19,7 @@ fn Plan.try_to(edit self, act: Act) -> Bool {
 }
 
 // Whether the memory needs this object to take this form, on the way to its own or as a tool.
-fn calls_for(memory: Memory, thing: ThingId, form: Form) -> Bool {
+pub fn calls_for(memory: Memory, thing: ThingId, form: Form) -> Bool {
   memory.form.lineage().any(step => (step == form and memory.thing == thing) or step.tool() == form)
 }
 

@@ -3,6 +3,7 @@ import ./history { Obstacle, Stage }
 import ./memory { Memory }
 import ./names { capitalized, is_or_are, it_or_them, with_article }
 import ./passage { Passage }
+import ./planner
 import ./prose
 import ./story { Outcome, Story }
 import ./week { Act, Hitch, ThingId }
@@ -19,7 +20,7 @@ pub fn explain(story: Story, act: Act, outcome: Outcome) -> List<Passage> {
     :contradicts(memories) => {
       opening = Passage {
         voice: :refusal,
-        text: "That isn't how it happened.{nudge(act, memories)}",
+        text: "That isn't how it happened.{nudge(story, act, memories)}",
       }
 
       [opening] + memories.map(memory => quotation(story, memory))
@@ -37,14 +38,23 @@ fn quotation(story: Story, memory: Memory) -> Passage {
 }
 
 // The missing link, when a quote doesn't mention what the player just tried.
-fn nudge(act: Act, memories: [Memory]) -> Text {
-  if memories.all(memory => memory.thing != act.thing) { return " You'll be needing that." }
+fn nudge(story: Story, act: Act, memories: [Memory]) -> Text {
   if memories is [memory] and act.change is :deed(:make(form)) {
+    is_tool_gone = memory.form == form.tool()
+      and memory.fact is :received | :brought(_)
+      and memory.evening.number() < act.evening.number()
+    if is_tool_gone {
+      tool = with_article(story, memory.thing, memory.form.noun)
+      return " {memory.guest.title} has {tool} by then."
+    }
+
     is_wrong_evening = memory.fact == :watched and memory.form == form
-    if memory.form.lineage().has(form) and not is_wrong_evening { return " Tonight is too late." }
+    if planner.calls_for(memory, act.thing, form) and not is_wrong_evening {
+      return " Tonight is too late."
+    }
   }
 
-  ""
+  if memories.all(memory => memory.thing != act.thing) { " You'll be needing that." } else { "" }
 }
 
 fn explain_hitch(story: Story, act: Act, hitch: Hitch) -> List<Passage> {
