@@ -1,4 +1,4 @@
-import ./samples { sample_story }
+import ./samples { sample_story, week_of }
 import ./walkthrough
 
 // The game after these commands, which are separated by commas. It's the sample party, unless one
@@ -41,6 +41,20 @@ test "what you leave in a room is there on later evenings" {
 test "you're told where something is if you can't reach it" {
   expect answer_to(each("take sticks", "study, drop sticks")) == "The sticks are in the study."
   expect answer_to("take all") == "There's nothing here to take."
+}
+
+test "a canvas is one thing, and needles are two" {
+  expect answer_to("how portrait", party: 7).starts_with("The canvas is in the study.")
+  expect answer_to("study, take canvas, take canvas", party: 7) == "The canvas is in your pockets."
+  expect answer_to("how needles", party: 7).starts_with("The needles are in the parlour.")
+}
+
+test "bulbs are given their time in the plural" {
+  var game =
+    Game.new(Story.new(week_of([:bulbs, :trowel]), []) else panic("there's nothing to finish"))
+  for line in ["study", "plant bulbs"] { game.enter(line) }
+  expect game.transcript.last()?.text
+    == "You tuck the bulbs into the flower bed. They start at once. Give them two evenings."
 }
 
 test "a gift isn't in the house until its bringer is" {
