@@ -20,6 +20,7 @@
 6. The story ends happily when every gift has an origin and every memory has come true, and not
    before. A gift can't be its own origin.
 7. The reason given with a refusal is true of what I tried and of the memory that's quoted.
+8. “Is” and “are”, and “it” and “them”, agree with every thing's name, whether it's mine or a gift.
 
 ## Other rules
 - A party has five guests and two gifts, one of which is a tool. You choose when to answer the door,

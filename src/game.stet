@@ -7,7 +7,7 @@ import ./history { Spot }
 import ./house { Evening, Guest, Room }
 import ./journal
 import ./memory { Memory }
-import ./names { capitalized, is_or_are, series }
+import ./names { it_or_them, series }
 import ./passage { Passage, Voice }
 import ./prose
 import ./refusal
@@ -293,8 +293,8 @@ fn Game.make(edit self, job: Job) {
   if job.form.tool() is some(tool) { @check_tool(tool) }
   wait = match job.form.wait {
     0 => ""
-    1 => " Give it an evening."
-    else => " Give it two evenings."
+    1 => " Give {it_or_them(job.form)} an evening."
+    else => " Give {it_or_them(job.form)} two evenings."
   }
 
   @attempt(

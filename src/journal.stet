@@ -26,7 +26,7 @@ pub fn prospects(story: Story, thing: ThingId, evening: Evening) -> List<Text> {
     verbs = Set.of(
       Form.all.filter(form => form.tool() == stage.form).map(form => Text(form.recipe().verb.name))
     )
-    lines.push("With {it_or_them(stage.form.noun)} you can {names.series(verbs.keys())}.")
+    lines.push("With {it_or_them(stage.form)} you can {names.series(verbs.keys())}.")
   }
 
   for form in stage.form.descendants() {
@@ -51,11 +51,11 @@ pub fn youngest_self(story: Story, thing: ThingId) -> ThingId {
 // The object's whole life in the order that it lives it, which for a gift includes the party twice.
 pub fn life_story(story: Story, thing: ThingId) -> List<Text> {
   life = story.week.things[thing]
-  first = with_article(story, thing, life.stages[0].form.noun)
+  first = life.stages[0].form
   var lines: List<Text> = if story.origin_of(thing) is some(origin) {
     ["Saturday again: {origin.guest.title} brought {it_or_them(first)} to the party."]
   } else {
-    ["Saturday: {first} lay {names.place(life.first_spot)}."]
+    ["Saturday: {with_article(story, thing, first.noun)} lay {names.place(life.first_spot)}."]
   }
 
   for evening in Evening.all {
@@ -83,7 +83,7 @@ fn events_on(story: Story, thing: ThingId, evening: Evening) -> List<Text> {
     if stage.since == evening { events.push("you {prose.past_deed(story, thing, stage)}") }
     if stage.owner is none and stage.form.wait > 0 and stage.ripe_from == evening.number() {
       name = with_article(story, thing, stage.form.noun)
-      events.push("{name} {if names.is_plural(name) { "were" } else { "was" }} ready")
+      events.push("{name} {if names.is_plural(stage.form) { "were" } else { "was" }} ready")
     }
   }
 

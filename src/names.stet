@@ -5,14 +5,15 @@ import ./house { Evening }
 import ./story { Story }
 import ./week { ThingId }
 
-pub fn is_plural(noun: Str) -> Bool { noun.ends_with("s") and noun != Form.canvas.noun }
+// A thing's number goes by its form, whoever's it is and whether or not it's ripe.
+pub fn is_plural(form: Form) -> Bool { form.noun.ends_with("s") and form != :canvas }
 
-pub fn it_or_them(noun: Str) -> Str {
-  if is_plural(noun) { "them" } else { "it" }
+pub fn it_or_them(form: Form) -> Str {
+  if is_plural(form) { "them" } else { "it" }
 }
 
-pub fn is_or_are(noun: Str) -> Str {
-  if is_plural(noun) { "are" } else { "is" }
+pub fn is_or_are(form: Form) -> Str {
+  if is_plural(form) { "are" } else { "is" }
 }
 
 pub fn capitalized(text: Str) -> Text {
@@ -46,13 +47,14 @@ pub fn name_on(story: Story, thing: ThingId, evening: Evening) -> Text {
 pub fn where_is(story: Story, thing: ThingId, evening: Evening) -> Text {
   name = name_on(story, thing, evening)
   life = story.week.things[thing]
-  whereabouts = if life.stage_on(evening).owner is some(guest) {
+  stage = life.stage_on(evening)
+  whereabouts = if stage.owner is some(guest) {
     "with {guest.title}"
   } else {
     place(life.spot_on(evening) else panic("only a guest takes things out of the house"))
   }
 
-  "{capitalized(name)} {is_or_are(name)} {whereabouts}."
+  "{capitalized(name)} {is_or_are(stage.form)} {whereabouts}."
 }
 
 pub fn place(spot: Spot) -> Text {

@@ -59,13 +59,13 @@ pub fn past_deed(story: Story, thing: ThingId, stage: Stage) -> Text {
 pub fn ready_by(stage: Stage) -> Text { Evening.all.get(stage.ripe_from)?.title else "next week" }
 
 pub fn no_tool(tool: Form, evening: Evening) -> Text {
-  "You need the {tool.noun} for that, and there's no sign of {it_or_them(tool.noun)} on {evening.title}."
+  "You need the {tool.noun} for that, and there's no sign of {it_or_them(tool)} on {evening.title}."
 }
 
 // The guest's own words.
 pub fn quote(story: Story, memory: Memory) -> Text {
   name = with_article(story, memory.thing, memory.form.noun)
-  it = it_or_them(memory.form.noun)
+  it = it_or_them(memory.form)
   day = memory.evening.title
   words = match memory.fact {
     :received if memory.form.kind == :tool =>

@@ -67,15 +67,13 @@ fn explain_hitch(story: Story, act: Act, hitch: Hitch) -> List<Passage> {
 
 fn explain_obstacle(story: Story, act: Act, obstacle: Obstacle) -> List<Passage> {
   name = names.name_on(story, act.thing, act.evening)
+  stage = story.week.things[act.thing].stage_on(act.evening)
   text = match obstacle {
-    :later_deed(stage) => return own_memory(story, act.thing, stage)
+    :later_deed(later) => return own_memory(story, act.thing, later)
     :given_away(guest) => "{guest.title} has {name}."
     :wrong_form => "You can't do that with {name}."
-    :fixed_in_place => "{capitalized(name)} {is_or_are(name)} best left alone."
-    :unripe => {
-      stage = story.week.things[act.thing].stage_on(act.evening)
-      "{capitalized(name)} won't be ready until {prose.ready_by(stage)}."
-    }
+    :fixed_in_place => "{capitalized(name)} {is_or_are(stage.form)} best left alone."
+    :unripe => "{capitalized(name)} won't be ready until {prose.ready_by(stage)}."
   }
 
   [Passage { voice: :aside, text }]
