@@ -1,4 +1,4 @@
-import ./samples { sample_story, week_of }
+import ./samples { remembers, sample_story, week_of }
 import ./walkthrough
 
 // The game after these commands, which are separated by commas. It's the sample party, unless one
@@ -36,6 +36,34 @@ test "what you pick up is in your pockets on later evenings, and not on earlier 
 test "what you leave in a room is there on later evenings" {
   expect answer_to("study, take all, hall, drop wool, wed, look")
     .ends_with("You can see the wool. Jun is here.")
+}
+
+test "“drop all” empties your pockets" {
+  expect answer_to("drop all", party: 7) == "You have nothing in your pockets."
+  expect answer_to("{each("take all", "pick up everything")}, drop all", party: 7)
+    == "You leave the wool in the parlour.\nYou leave the needles in the parlour."
+}
+
+test "everything can be left in a named room, but can't be given at once" {
+  giving = "take all, give all to Priya"
+  expect answer_to(giving, party: 7) == "Give one thing at a time."
+  leaving = "{giving}, leave everything in garden"
+  expect answer_to(leaving, party: 7)
+    == "You leave the wool in the garden.\nYou leave the needles in the garden."
+  expect played(leaving, party: 7).room == :garden
+}
+
+test "a memory that “drop all” makes true is announced once, straight after its thing" {
+  week = week_of([:boat, :wool])
+  sighting = remembers(:jun, :monday, 0, :boat, :found(:hall))
+  thanks = remembers(:jun, :friday, 1, :wool, :received)
+  var game = Game.new(Story.new(week, [sighting, thanks]) else panic("it can be finished"))
+  for line in ["study", "take all", "drop all in hall"] { game.enter(line) }
+  expect game.transcript.last_items(3).map(passage => passage.text) == [
+    "You leave the boat in the hall.",
+    "✓ Jun's memory of Monday has come true.",
+    "You leave the wool in the hall.",
+  ]
 }
 
 test "you're told where something is if you can't reach it" {
