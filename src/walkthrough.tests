@@ -2,7 +2,9 @@ import random
 import ./forms { Form }
 import ./history { Spot }
 import ./house { Evening, Room }
+import ./passage { Passage }
 import ./prose
+import ./samples { leave }
 
 test "a party's own commands complete it, with nothing refused or misunderstood" (seed: Seed) {
   Walkthrough { game: start, commands } = prepare(seed)
@@ -107,6 +109,65 @@ test "however a player meddles, the rules hold, and the hints then finish the st
 
   expect game.story.is_happy()
   check_tools(game.story)
+}
+
+// The game after these commands, and all that they were answered with.
+fn replies(start: Game, commands: [Text]) -> (Game, List<Passage>) {
+  var game = copy start
+  for line in commands { game.enter(line) }
+  (game, game.transcript[start.transcript.size..].filter(passage => passage.voice != :typed))
+}
+
+fn check_same(start: Game, line: Text, commands: [Text]) {
+  (game, said) = replies(start, [line])
+  (model, expected) = replies(start, commands)
+  expect said == expected
+  expect game.story == model.story and game.position() == model.position()
+}
+
+fn check_only_says(start: Game, line: Text, advice: Str) {
+  (game, said) = replies(start, [line])
+  expect said == [Passage { voice: :aside, text: advice }]
+  expect game.story == start.story and game.position() == start.position()
+}
+
+test "every verb that moves things understands “all” and “everything”" (
+  seed: Seed,
+  luck: u32,
+  moves: u8,
+  room: Room?,
+) {
+  var game = prepare(seed).game, rng = random.new(luck)
+  for _ in 0..moves { game.enter(meddle(game, edit rng)) }
+
+  one_by_one = game.story.things_at(game.evening, :pockets)
+    .map(thing => guide.final_command(game.story, leave(game.evening, thing, room else game.room)))
+  place = if room is some(named) { " in the {named.name}" } else { "" }
+  guest = game.story.memories[rng.below(game.story.memories.size)].guest.title
+  for all in ["all", "everything"] {
+    for dropping in [
+      "drop {all}",
+      "leave {all}",
+      "place {all}",
+      "put down {all}",
+      "put {all} down",
+    ] {
+      if one_by_one.is_empty() {
+        check_only_says(game, dropping + place, "You have nothing in your pockets.")
+      } else {
+        check_same(game, dropping + place, one_by_one)
+      }
+    }
+
+    for taking in ["take {all}", "get {all}", "pick up {all}", "pick {all} up"] {
+      check_same(game, taking, ["take all"])
+    }
+
+    for verb in ["give", "hand", "lend", "offer"] {
+      check_only_says(game, "{verb} {all} to {guest}", "Give one thing at a time.")
+      check_only_says(game, "{verb} {guest} {all}", "Give one thing at a time.")
+    }
+  }
 }
 
 test "no typed line upsets the game" (seed: Seed, verb: u8, rest: Text) {
