@@ -38,4 +38,6 @@
 - A refusal says “Mabel has the needles by then” if the recipe's tool must have gone to her on an
   earlier evening, and “Tonight is too late” if the memory needs what you're making, but sooner. It
   says “You'll be needing that” only if the memory needs what you'd part with or use up.
+- Dropping “all” or “everything” puts down each thing in your pockets in the screen's order, as if
+  you had typed a command for each. Things are given one at a time.
 - A party's number is from 0 to 4,294,967,295. Nothing is saved.

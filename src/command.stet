@@ -11,6 +11,7 @@ pub type Command =
   | pick_up(Words)
   | pick_up_all
   | drop(Words, Room?)
+  | drop_all(Room?)
   | give(Words, Guest)
   | make(Verb?, Words)  // "make" itself has no verb.
   | answer_door
@@ -93,18 +94,30 @@ fn parse_making(verb: Verb?, words: [Text]) -> Command {
   :make(verb, object_of(words[0], words[1..end]))
 }
 
+fn means_all(name: Words) -> Bool { name is ["all" | "everything"] }
+
+fn taking(take name: Words) -> Command {
+  if means_all(name) { :pick_up_all } else { :pick_up(name) }
+}
+
+fn dropping(take name: Words, room: Room?) -> Command {
+  if means_all(name) { :drop_all(room) } else { :drop(name, room) }
+}
+
 fn parse_dropping(words: [Text]) -> Command {
-  at = words.find("in") else return :drop(object_of(words[0], words[1..]), none)
+  at = words.find("in") else return dropping(object_of(words[0], words[1..]), none)
   room = Room.from_name(words[words.size - 1]) else fail Unclear { advice: "In which room?" }
-  :drop(object_of(words[0], words[1..at]), room)
+  dropping(object_of(words[0], words[1..at]), room)
 }
 
 // Takes both "give Ada the scarf" and "give the scarf to Ada".
 fn parse_giving(words: [Text]) -> Command {
   for at in reverse 1..words.size {
     guest = Guest.from_name(words[at]) else continue
-    name = (words[1..at] + words[at + 1..]).filter(word => word[..] is not "to" | "back")
-    return :give(object_of(words[0], name), guest)
+    rest = (words[1..at] + words[at + 1..]).filter(word => word[..] is not "to" | "back")
+    name = object_of(words[0], rest)
+    if means_all(name) { fail Unclear { advice: "Give one thing at a time." } }
+    return :give(name, guest)
   }
 
   fail Unclear { advice: "To whom? Say “give” with a thing and a guest's name." }
@@ -129,9 +142,8 @@ fn parse_words(words: [Text]) -> Command {
   match verb[..] {
     "go" | "walk" | "enter" | "visit" | "travel" => parse_destination(rest) else :unclear(where_to)
     "n" | "s" | "e" | "w" | "north" | "south" | "east" | "west" => :unclear(where_to)
-    "take" | "get" if rest is ["all" | "everything"] => :pick_up_all
-    "take" | "get" => :pick_up(object_of(verb, rest))
-    "pick" if rest.has("up") => :pick_up(object_of("pick up", rest))
+    "take" | "get" => taking(object_of(verb, rest))
+    "pick" if rest.has("up") => taking(object_of("pick up", rest))
     "drop" | "put" | "leave" | "place" => parse_dropping(words)
     "give" | "hand" | "lend" | "offer" => parse_giving(words)
     "make" => parse_making(none, words)

@@ -20,6 +20,7 @@ pub type Game {
   pub readonly room: Room = :parlour,
   pub readonly transcript: List<Passage> = [],
   pub readonly has_quit: Bool = false,
+  announced: List<Memory> = [],  // those that the player has been told have come true
 }
 
 // Why a command couldn't be tried.
@@ -54,14 +55,14 @@ fn Game.say(edit self, voice: Voice, text: Str) { @transcript.push(Passage { voi
 
 pub fn Game.enter(edit self, line: Str) {
   @say(:typed, line)
-  before = copy @story
   @obey(command.parse(line)) catch advice { @say(:aside, advice.text) }
-  @report_progress(before)
+  @report_progress()
 }
 
-fn Game.report_progress(edit self, before: Story) {
+fn Game.report_progress(edit self) {
   settled =
-    @story.heard().filter(memory => @story.is_settled(memory) and not before.is_settled(memory))
+    @story.heard().filter(memory => @story.is_settled(memory) and not @announced.has(memory))
+  @announced.extend(settled)
   for memory in settled {
     news = if memory.fact is :brought(_) {
       "{memory.guest.title}'s gift has an origin"
@@ -92,6 +93,7 @@ fn Game.obey(edit self, order: Command) {
     :pick_up_all => @pick_up_all()
     :drop(words, none) => @drop(@find(words, [Spot.pockets]), @room)
     :drop(words, some(room)) => @drop(@find(words, @within_reach()), room)
+    :drop_all(room) => @drop_all(room else @room)
     :give(words, guest) => @give(@find(words, @within_reach()), guest)
     :make(verb, words) => @make(@choose_job(verb, words))
     :answer_door => @greet()
@@ -252,6 +254,15 @@ fn Game.pick_up_all(edit self) {
 
 fn Game.drop(edit self, thing: ThingId, room: Room) {
   @attempt(thing, :move(:room(room)), room, "You leave {@name(thing)} in the {room.name}.")
+}
+
+fn Game.drop_all(edit self, room: Room) {
+  carried = @story.things_at(@evening, :pockets)
+  if carried.is_empty() { fail Advice { text: "You have nothing in your pockets." } }
+  for thing in carried {
+    @drop(thing, room)
+    @report_progress()
+  }
 }
 
 fn Game.give(edit self, thing: ThingId, guest: Guest) {
