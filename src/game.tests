@@ -217,6 +217,14 @@ test "you can ask how to make what a guest mentions, and follow it through the w
   expect answer_to("examine cake") == "That plays no part in your week."
 }
 
+test "the fire can be looked at, though its name is a verb too" {
+  expect answer_to(each("look at the fire", "examine fire", "examine armchair"), party: 7)
+    == "That plays no part in your week."
+  expect answer_to("examine", party: 7) == "What do you want to look into?"
+  expect answer_to("how do I knit the scarf", party: 7)
+    == "The wool is in the parlour.\n• knit scarf with needles\n• knit mittens with needles"
+}
+
 test "a hint gives the next goal, and the next command toward it" {
   expect answer_to("answer, hint") == "On Saturday you could “knit scarf”. First, “study”."
   expect answer_to("answer, study, hint") == "Try “knit scarf”."
