@@ -44,6 +44,34 @@ test "a question about an object is an examination" {
   expect parse("history of the scarf") == :history(["scarf"])
 }
 
+test "any word of a room's description, and any verb's, can name what's looked into" {
+  scenery = Room.all.flat_map(room => words_of(room.description))
+  opening = each(
+    "look at the",
+    "look up at the",
+    "l",
+    "examine",
+    "x a",
+    "use the",
+    "how",
+    "how do I make a",
+    "how to build a",
+  )
+  for word in scenery + Verb.all.map(verb => Text(verb.name)) {
+    expect parse("{opening} {word}") is :examine(name) and name.has(word)
+  }
+}
+
+test "you're asked what to look into only if you've named nothing" {
+  question = Command.unclear("What do you want to look into?")
+  expect parse(each("examine", "look at", "look up", "x the", "how", "how do I", "how to make"))
+    == question
+  for verb in Verb.all {
+    expect parse("how to {verb.name}") == question and parse("how do I {verb.name}?") == question
+    expect parse("how do I {verb.name} the scarf") == :examine(["scarf"])
+  }
+}
+
 test "a guest can be asked what they remember" {
   expect parse(each("talk to Ada", "ask ada about the scarf", "look at Ada")) == :ask(:ada)
   expect parse("examine Ada's kite") == :examine(["ada's", "kite"])
