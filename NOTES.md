@@ -40,4 +40,6 @@
   says “You'll be needing that” only if the memory needs what you'd part with or use up.
 - Dropping “all” or “everything” puts down each thing in your pockets in the screen's order, as if
   you had typed a command for each. Things are given one at a time.
+- “What do you want to look into?” is only for a command that names nothing, as “examine” and “how do
+  I knit” do. Scenery, such as the fire, “plays no part in your week”.
 - A party's number is from 0 to 4,294,967,295. Nothing is saved.

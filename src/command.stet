@@ -123,11 +123,21 @@ fn parse_giving(words: [Text]) -> Command {
   fail Unclear { advice: "To whom? Say “give” with a thing and a guest's name." }
 }
 
+fn is_verb(word: Str) -> Bool { Verb.from_name(word) is not none }
+
 // Cuts a question such as "how do I knit the scarf" down to its object.
-fn topic(words: [Text]) -> Words {
-  words.filter(
-    word => word[..] is not "at" | "to" | "do" | "i" | "make" and Verb.from_name(word) is none
-  )
+fn topic(question: [Text]) -> Words {
+  start = match question {
+    ["how", "to", verb, ..] if is_verb(verb) => 3
+    ["how", "do", "i", verb, ..] if is_verb(verb) => 4
+    else => 1
+  }
+
+  words = question[start..].filter(word => word[..] is not "at" | "to" | "do" | "i" | "make")
+  name = object_of("look into", words)
+
+  // A verb with no other word is itself the name, as in "look at the fire".
+  if name.all(word => is_verb(word)) { name } else { name.filter(word => not is_verb(word)) }
 }
 
 type Unclear { advice: Text }
@@ -153,7 +163,7 @@ fn parse_words(words: [Text]) -> Command {
     "ask" | "talk" | "examine" | "x" | "look" if guest_named(rest) is some(guest) => :ask(guest)
     "ask" | "talk" => :unclear("Name a guest, as in “ask Ada”.")
     "look" | "l" if rest is [] | ["around"] => :look
-    "look" | "l" | "examine" | "x" | "how" | "use" => :examine(object_of("look into", topic(rest)))
+    "look" | "l" | "examine" | "x" | "how" | "use" => :examine(topic(words))
     "history" | "trace" => :history(object_of("trace", rest))
     "inventory" | "i" | "pockets" => :inventory
     "hint" => :hint
