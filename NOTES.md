@@ -35,9 +35,9 @@
 - A guest visits on just the evenings that they remember. Anything that no memory needs can be given
   to any guest who's in the house.
 - A thing that a guest "came across" has to be in that room, and ready, at the end of that evening.
-- A refusal says “Mabel has the needles by then” if the recipe's tool must have gone to her on an
-  earlier evening, and “Tonight is too late” if the memory needs what you're making, but sooner. It
-  says “You'll be needing that” only if the memory needs what you'd part with or use up.
+- A refusal says “Mabel has the needles by then” if the quoted memory gives her the recipe's tool on
+  an earlier evening, and “Tonight is too late” if it needs what you're making, but sooner. It says
+  “You'll be needing that” only if the memory can't come true without what you'd part with or use up.
 - Dropping “all” or “everything” puts down each thing in your pockets in the screen's order, as if
   you had typed a command for each. Things are given one at a time.
 - “What do you want to look into?” is only for a command that names nothing, as “examine” and “how do
