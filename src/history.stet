@@ -51,8 +51,14 @@ pub type History {
   // Where the object was last put on each evening, if it was touched then.
   pub readonly moves: [Spot?; 4] = [none; 4],
 }
-  claim @stages.size > 0 and @stages[0].since == :saturday
+  claim @stages.size > 0 and @stages[0].since == :saturday and @stages[0].owner is none
   claim every at in 1..@stages.size { follows(@stages[at - 1], @stages[at]) }
+  // So the stages are in order of time, and only the last can be a guest's.
+  claim every at, earlier in @stages {
+    every later in at + 1..@stages.size {
+      earlier.owner is none and earlier.since.number() <= @stages[later].since.number()
+    }
+  }
 
 pub fn History.new(form: Form, spot: Spot) -> History {
   History { stages: [Stage { since: :saturday, form, ripe_from: 0 }], first_spot: spot }
@@ -60,14 +66,33 @@ pub fn History.new(form: Form, spot: Spot) -> History {
 
 pub fn History.latest(self) -> Stage { @stages[@stages.size - 1] }
 
+// Whether this stage has begun by the end of the evening, and the next one hasn't.
+pub spec fn History.is_current(self, at: Int, evening: Evening) -> Bool {
+  0 <= at < @stages.size
+    and @stages[at].since.number() <= evening.number()
+    and (at + 1 == @stages.size or evening.number() < @stages[at + 1].since.number())
+}
+
 // What the object is at the end of this evening.
 pub fn History.stage_on(self, evening: Evening) -> Stage {
+  claim any at, stage in @stages { @is_current(at, evening) and result == stage }
+  claim every at, stage in @stages {
+    if @is_current(at, evening) { result == stage }
+  }
+
   @stages.last_where(stage => stage.since.number() <= evening.number())
     else panic("every history begins on Saturday")
 }
 
 // Where the object is at the end of this evening, or none if a guest has it.
 pub fn History.spot_on(self, evening: Evening) -> Spot? {
+  claim result
+    == if @stage_on(evening).owner is none {
+      @moves[..=evening.number()].last_where(move => move is not none) else @first_spot
+    } else {
+      none
+    }
+
   if @stage_on(evening).owner is not none { return none }
   for number in reverse 0..=evening.number() {
     if @moves[number] is some(spot) { return spot }
@@ -90,8 +115,34 @@ fn History.obstacle_to(self, evening: Evening, deed: Deed) -> Obstacle? {
     .map(later => :later_deed(later))
 }
 
+// A deed needs an object that's still yours, that's ready, and that has had nothing done to it on
+// a later evening. It has to be the recipe's material, or to be loose if it's given away.
+pub spec fn History.allows(self, evening: Evening, deed: Deed) -> Bool {
+  last = @stages[@stages.size - 1]
+  is_suitable = match deed {
+    :make(form) => form.source() == last.form
+    :give(_) => last.form.kind != :fixture
+  }
+
+  is_suitable
+    and last.owner is none
+    and last.since.number() <= evening.number()
+    and last.ripe_from <= evening.number()
+}
+
+// Anything that's yours and loose on that evening can be moved.
+pub spec fn History.allows_moving(self, evening: Evening) -> Bool {
+  @stage_on(evening).owner is none and @stage_on(evening).form.kind != :fixture
+}
+
 pub fn History.record(edit self, evening: Evening, deed: Deed) {
+  claim succeeds == (old self).allows(evening, deed)
   claim if fails { identical(self, old self) }
+
+  // A deed that's said to be in the way was really done, on a later evening.
+  claim if fails Obstacle.later_deed(later) {
+    @stages.has(later) and evening.number() < later.since.number()
+  }
 
   // The past is kept, and the deed is added to it.
   claim if succeeds { @stages == old @stages + [@latest()] }
@@ -126,6 +177,7 @@ pub fn History.record(edit self, evening: Evening, deed: Deed) {
 
 // Picks the object up or puts it down. It stays there until the next evening that it's touched.
 pub fn History.move(edit self, evening: Evening, spot: Spot) {
+  claim succeeds == (old self).allows_moving(evening)
   claim if fails { identical(self, old self) }
   claim @stages == old @stages
   claim if succeeds { @spot_on(evening) == spot }
