@@ -149,6 +149,12 @@ pub fn Form.source(self) -> Form? { recipe_for(self)?.source }
 
 pub fn Form.tool(self) -> Form? { recipe_for(self)?.tool }
 
+// A tool can be used as soon as it's made, and no recipe uses it up.
+pub proof fn tools_last(form: Form, other: Form) {
+  claim if form.tool() is some(tool) { tool.kind == :tool and tool.wait == 0 }
+  claim if form.tool() is some(tool) { other.source() != tool }
+}
+
 // The forms that one recipe can turn this one into.
 pub fn Form.products(self) -> List<Form> { Form.all.filter(form => form.source() == self) }
 

@@ -2,7 +2,7 @@
 // game, and has the guests remember some of what happened.
 import random
 import ./forms { Form }
-import ./history { History, Spot }
+import ./history { Spot }
 import ./house { Evening, Guest, Room }
 import ./memory { Fact, Memory }
 import ./week { Act, Change, ThingId, Week }
@@ -32,8 +32,8 @@ table usual_room(form: Form) -> Room {
 type Rehearsal {
   rng: random.Rng,
   cast: List<Guest>,
-  opening: Week = Week { things: [] },
-  week: Week = Week { things: [] },
+  opening: Week = Week.new(),
+  week: Week = Week.new(),
   memories: List<Memory> = [],
   script: List<Act> = [],
   turn: Size = 0,
@@ -205,9 +205,8 @@ fn Rehearsal.lay_out(edit self, form: Form) -> ThingId {
 }
 
 fn Rehearsal.add(edit self, form: Form, spot: Spot) -> ThingId {
-  @opening.things.push(History.new(form, spot))
-  @week.things.push(History.new(form, spot))
-  @week.things.size - 1
+  _ = @opening.add(form, spot)
+  @week.add(form, spot)
 }
 
 // Guests only remember the evenings after the party.

@@ -1,6 +1,5 @@
 import random
 import ./forms { Form }
-import ./history { History }
 import ./house { Evening }
 import ./party { Seed }
 import ./planner
@@ -78,8 +77,9 @@ fn would_work(week: Week, act: Act, memories: [Memory]) -> Bool {
   planner.can_come_true(week.after(act) catch _ { return false }, memories)
 }
 
-fn with_spare(week: Week, form: Form) -> Week {
-  Week { things: week.things + [History.new(form, :pockets)] }
+fn with_spare(take week: Week, form: Form) -> Week {
+  _ = week.add(form, :pockets)
+  week
 }
 
 // Judges a reason by what it tells the player to do, since that has to rescue the quoted memories.

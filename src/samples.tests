@@ -1,6 +1,5 @@
 // Shorthand for building weeks in tests.
 import ./forms { Form }
-import ./history { History }
 import ./house { Evening, Guest, Room }
 import ./memory { Fact, Memory }
 import ./story { Story }
@@ -8,7 +7,9 @@ import ./week { Act, ThingId, Week }
 
 // A week in which these things lie in the study.
 pub fn week_of(forms: [Form]) -> Week {
-  Week { things: forms.map(form => History.new(form, :room(:study))) }
+  var week = Week.new()
+  for form in forms { _ = week.add(form, :room(:study)) }
+  week
 }
 
 pub fn make(evening: Evening, thing: ThingId, form: Form) -> Act {
@@ -41,8 +42,9 @@ pub const boat_sighting = remembers(:jun, :wednesday, paper, :boat, :found(:gard
 
 // Ada's scarf has to be knitted with needles that won't be whittled until two days later.
 pub fn sample_story() -> Story {
-  var week = week_of([:wool, :sticks, :needles, :penknife, :paper])
-  week.things[gift_needles] = History.new(:needles, :pockets)
+  var week = week_of([:wool, :sticks])
+  _ = week.add(:needles, :pockets)
+  for form in [Form.penknife, Form.paper] { _ = week.add(form, :room(:study)) }
   Story.new(week, [scarf_thanks, needles_origin, whittling, boat_sighting])
     else panic("the sample can be finished")
 }

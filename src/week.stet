@@ -17,10 +17,52 @@ pub type Hitch =
   // It's the only tool that this stage could have been made with.
   | tool_used_later(ThingId, Stage)
 
-pub data Week { things: List<History> }
+// The object had become this tool by that evening, and wasn't given away on an earlier one.
+pub spec fn was_at_hand(life: History, evening: Evening, tool: Form) -> Bool {
+  (any stage in life.stages {
+    stage.form == tool and stage.since.number() <= evening.number()
+  })
+    and every stage in life.stages {
+      stage.owner is none or evening.number() <= stage.since.number()
+    }
+}
+
+pub spec fn had_its_tool(things: [History], stage: Stage) -> Bool {
+  if stage.owner is none and stage.form.tool() is some(tool) {
+    any life in things { was_at_hand(life, stage.since, tool) }
+  } else {
+    true
+  }
+}
+
+spec fn had_their_tools(things: [History]) -> Bool {
+  every life in things {
+    every stage in life.stages[1..] { had_its_tool(things, stage) }
+  }
+}
+
+pub type Week { pub readonly things: List<History> }
+  // Whatever was made with a tool had one, however the earlier evenings have been changed since.
+  claim had_their_tools(@things)
+
+pub fn Week.new() -> Week { Week { things: [] } }
+
+// Puts an object in the house from the start of the party.
+pub fn Week.add(edit self, form: Form, spot: Spot) -> ThingId {
+  @things.push(History.new(form, spot))
+  @things.size - 1
+}
+
+pub spec fn Week.has_tool(self, evening: Evening, tool: Form) -> Bool {
+  any life in @things {
+    life.stage_on(evening).form == tool and life.stage_on(evening).owner is none
+  }
+}
 
 // The tools of this sort that are in the house at the end of the evening.
 pub fn Week.tools_on(self, evening: Evening, tool: Form) -> List<ThingId> {
+  claim result.is_empty() == not @has_tool(evening, tool)
+
   @ids().filter(id => {
     stage = @things[id].stage_on(evening)
     stage.form == tool and stage.owner is none
@@ -31,29 +73,66 @@ pub fn Week.ids(self) -> List<ThingId> { List.filled_by(@things.size, id => Thin
 
 // Whether the object was this tool for some of the evening, even if it was then given away.
 fn could_serve(thing: History, evening: Evening, tool: Form) -> Bool {
+  proved require every form: Form { form.source() != tool }
+  claim result == was_at_hand(thing, evening, tool)
+
   stage = thing.stage_on(evening)
   stage.form == tool and (stage.owner is none or stage.since == evening)
 }
 
+fn lacks_tool(things: [History], stage: Stage) -> Bool {
+  claim result == not had_its_tool(things, stage)
+
+  if stage.owner is not none { return false }
+  tool = stage.form.tool() else return false
+  not things.any(other => could_serve(other, stage.since, tool))
+}
+
 // The first thing that was made with a tool that the house didn't have that evening.
-fn Week.made_without_tool(self) -> (ThingId, Stage)? {
-  for id, thing in @things {
-    for stage in thing.stages[1..] {
-      if stage.owner is not none { continue }
-      tool = stage.form.tool() else continue
-      if not @things.any(other => could_serve(other, stage.since, tool)) { return (id, stage) }
+fn made_without_tool(things: [History]) -> (ThingId, Stage)? {
+  claim (result is none) == had_their_tools(things)
+
+  claim if result is some((id, stage)) {
+    id < things.size and things[id].stages[1..].has(stage) and not had_its_tool(things, stage)
+  }
+
+  for id, thing in things {
+    if thing.stages[1..].first_where(stage => lacks_tool(things, stage)) is some(stage) {
+      return (id, stage)
     }
   }
 
   none
 }
 
+// A deed that takes no tool away leaves every other deed with its tool.
+proof fn tools_are_kept(before: [History], after: [History], thing: ThingId) {
+  require had_their_tools(before), thing < before.size
+  require after.size == before.size, after == before.with_item_at(thing, after[thing])
+  require before[thing].stages.is_prefix_of(after[thing].stages)
+  require every stage in after[thing].stages[before[thing].stages.size..] {
+    stage.owner is none and had_its_tool(before, stage)
+  }
+
+  claim had_their_tools(after)
+
+  prove every evening: Evening {
+    every tool: Form {
+      if was_at_hand(before[thing], evening, tool) { was_at_hand(after[thing], evening, tool) }
+    }
+  }
+
+  prove every stage: Stage {
+    if had_its_tool(before, stage) { had_its_tool(after, stage) }
+  }
+}
+
 // The week as it would be after this act. Fails with a Hitch if the act is impossible.
 pub fn Week.after(self, act: Act) -> Week {
-  var next = copy self
+  var things = copy @things
   match act.change {
-    :move(spot) => next.things[act.thing].move(act.evening, spot)
-    :deed(deed) => next.things[act.thing].record(act.evening, deed)
+    :move(spot) => things[act.thing].move(act.evening, spot)
+    :deed(deed) => things[act.thing].record(act.evening, deed)
   } catch obstacle {
     fail Hitch.obstacle(obstacle)
   }
@@ -62,9 +141,10 @@ pub fn Week.after(self, act: Act) -> Week {
     if @tools_on(act.evening, tool).is_empty() { fail Hitch.no_tool(tool) }
   }
 
-  if act.change is :deed(:give(_)) and next.made_without_tool() is some((id, stage)) {
+  if act.change is :deed(:give(_)) and made_without_tool(things) is some((id, stage)) {
     fail Hitch.tool_used_later(id, stage)
   }
 
-  next
+  proof if act.change is not :deed(:give(_)) { tools_are_kept(@things, things, act.thing) }
+  Week { things }
 }
