@@ -127,8 +127,78 @@ proof fn tools_are_kept(before: [History], after: [History], thing: ThingId) {
   }
 }
 
+// The stage was made on a later evening, and this object is the only tool that it could have had.
+pub spec fn Week.is_only_tool(self, thing: ThingId, evening: Evening, made: Stage) -> Bool {
+  made.owner is none
+    and evening.number() < made.since.number()
+    and made.form.tool() is some(tool)
+    and every id, life in @things { was_at_hand(life, made.since, tool) == (id == thing) }
+}
+
+// Whether the act is possible in the house, whatever the guests remember.
+pub spec fn Week.allows(self, act: Act) -> Bool {
+  life = @things.get(act.thing) else return false
+  match act.change {
+    :move(_) => life.allows_moving(act.evening)
+    :deed(:make(form)) => life.allows(act.evening, :make(form))
+      and if form.tool() is some(tool) { @has_tool(act.evening, tool) } else { true }
+    :deed(:give(guest)) => life.allows(act.evening, :give(guest)) and every other in @things {
+      every made in other.stages[1..] { not @is_only_tool(act.thing, act.evening, made) }
+    }
+  }
+}
+
+// Every object is the same, and in the same place, on all the evenings before this one.
+pub spec fn Week.agrees_before(self, other: Week, evening: Evening) -> Bool {
+  other.things.size == @things.size and every id, life in @things {
+    every earlier: Evening {
+      if earlier.number() < evening.number() {
+        other.things[id].stage_on(earlier) == life.stage_on(earlier)
+          and other.things[id].spot_on(earlier) == life.spot_on(earlier)
+      }
+    }
+  }
+}
+
 // The week as it would be after this act. Fails with a Hitch if the act is impossible.
 pub fn Week.after(self, act: Act) -> Week {
+  claim succeeds == @allows(act)
+
+  // No other object changes, so no tool wears out. Nor does any earlier evening.
+  claim if succeeds {
+    result.things == @things.with_item_at(act.thing, result.things[act.thing])
+  }
+
+  claim if succeeds { @agrees_before(result, act.evening) }
+
+  // The act is really done.
+  claim if succeeds {
+    spec was = @things[act.thing]
+    spec now = result.things[act.thing]
+    match act.change {
+      :move(spot) => now.stages == was.stages and now.spot_on(act.evening) == spot
+      :deed(deed) => now.stages == was.stages + [now.latest()]
+        and now.latest().since == act.evening
+        and now.latest().deed() == deed
+    }
+  }
+
+  // What's said to be in the way really is.
+  claim if fails Hitch.no_tool(tool) {
+    act.change is :deed(:make(form)) and form.tool() == tool and not @has_tool(act.evening, tool)
+  }
+
+  claim if fails Hitch.obstacle(:later_deed(later)) {
+    @things[act.thing].stages.has(later) and act.evening.number() < later.since.number()
+  }
+
+  claim if fails Hitch.tool_used_later(thing, made) {
+    thing < @things.size
+      and @things[thing].stages.has(made)
+      and act.change is :deed(:give(_))
+      and @is_only_tool(act.thing, act.evening, made)
+  }
+
   var things = copy @things
   match act.change {
     :move(spot) => things[act.thing].move(act.evening, spot)
