@@ -14,9 +14,21 @@ pub type Story {
 }
   // The player is never stuck.
   claim planner.can_come_true(@week, @memories)
+  claim every method { @follows_from(old self) }
+
+// Nothing is forgotten: the memories are the same, no guest has left, and what was true still is.
+pub spec fn Story.follows_from(self, earlier: Story) -> Bool {
+  @memories == earlier.memories
+    and earlier.arrived.is_prefix_of(@arrived)
+    and every memory in @memories {
+      if memory.is_true(earlier.week) { memory.is_true(@week) }
+    }
+}
 
 // Returns none if the memories can't all come true.
 pub fn Story.new(take week: Week, take memories: List<Memory>) -> Story? {
+  claim (result is not none) == planner.can_come_true(week, memories)
+
   if not planner.can_come_true(week, memories) { return none }
   Story { week, memories }
 }
@@ -35,6 +47,11 @@ pub fn Story.answer_door(edit self) {
 
 // If the object is a gift from the future, the memory that says where it came from.
 pub fn Story.origin_of(self, gift: ThingId) -> Memory? {
+  claim match result {
+    some(origin) => @memories.has(origin) and origin.fact == :brought(gift)
+    none => every memory in @memories { memory.fact != :brought(gift) }
+  }
+
   @memories.first_where(memory => memory.fact == :brought(gift))
 }
 
@@ -71,8 +88,34 @@ pub type Outcome =
   | contradicts(List<Memory>)
   | circular(Memory)  // It would pass a gift off as its own origin.
 
+// The act hands a gift back to its bringer, just as they remember, in place of the one that you
+// still have to make.
+pub spec fn Story.passes_off_gift(self, act: Act) -> Bool {
+  @origin_of(act.thing) is some(origin)
+    and act.change == :deed(:give(origin.guest))
+    and act.evening == origin.evening
+    and @week.things.get(act.thing) is some(gift)
+    and gift.stage_on(act.evening).form == origin.form
+    and not origin.is_true(@week)
+}
+
+// Changing to this week would make no true memory false, and would leave a way to finish.
+pub spec fn Story.can_become(self, next: Week) -> Bool {
+  planner.can_come_true(next, @memories) and every memory in @memories {
+    if memory.is_true(@week) { memory.is_true(next) }
+  }
+}
+
+// Changing to this week would make each of these memories false, or leave no way to satisfy them.
+pub spec fn Story.is_contradicted(self, quoted: [Memory], next: Week) -> Bool {
+  (every memory in quoted { memory.is_true(@week) and not memory.is_true(next) })
+    or not planner.can_come_true(next, quoted)
+}
+
 // The memory that the player is trying to satisfy by handing a gift back to its bringer.
 fn Story.circle_closed_by(self, act: Act) -> Memory? {
+  claim result == if @passes_off_gift(act) { @origin_of(act.thing) } else { none }
+
   origin = try @origin_of(act.thing)
   is_handed_back = act.evening == origin.evening and act.change == origin.final_change()
   is_unchanged = @week.things[act.thing].stage_on(act.evening).form == origin.form
@@ -81,12 +124,9 @@ fn Story.circle_closed_by(self, act: Act) -> Memory? {
 
 // The memories that stand in the way of changing the week to `next`.
 fn Story.contradicted_by(self, next: Week) -> List<Memory> {
-  claim result.is_empty()
-    == (planner.can_come_true(next, @memories) and every memory in @memories {
-      if memory.is_true(@week) { memory.is_true(next) }
-    })
-
+  claim result.is_empty() == @can_become(next)
   claim every memory in result { @memories.has(memory) }
+  claim result.is_empty() or @is_contradicted(result, next)
 
   undone = @memories.filter(memory => memory.is_true(@week) and not memory.is_true(next))
   if not undone.is_empty() { return undone }
@@ -99,10 +139,26 @@ fn Story.contradicted_by(self, next: Week) -> List<Memory> {
 
 // Does the act if the memories allow it. A guest who objects comes in, if they're still outside.
 pub fn Story.attempt(edit self, act: Act) -> Outcome {
-  claim @memories == old @memories
   claim if result == :done { @week == (old @week).after(act) } else { @week == old @week }
-  claim every memory in @memories {
-    if memory.is_true(old @week) { memory.is_true(@week) }
+
+  // A fair act is always accepted, and any other is refused for the reason that applies.
+  claim (result is :impossible(_)) == not (old @week).allows(act)
+  claim if (old @week).allows(act) {
+    spec next = (old @week).after(act)
+    if (old self).passes_off_gift(act) {
+      result is :circular(origin) and @origin_of(act.thing) == origin
+    } else if (old self).can_become(next) {
+      result == :done
+    } else {
+      result is :contradicts(quoted) and (old self).is_contradicted(quoted, next)
+    }
+  }
+
+  claim if result is :impossible(hitch) { (old @week).after(act) fails hitch }
+
+  // Only those who object come in early.
+  claim every guest in @arrived[(old @arrived).size..] {
+    result is :contradicts(quoted) and quoted.any(memory => memory.guest == guest)
   }
 
   // A refusal always has something to quote, and the player has heard it.
