@@ -8,10 +8,29 @@ import ./prose
 import ./story { Outcome, Story }
 import ./week { Act, Hitch, ThingId }
 
+// Whether it's a memory that stands in the way, either a guest's or your own.
+pub spec fn is_for_a_memory(outcome: Outcome) -> Bool {
+  outcome is :contradicts(_) | :circular(_)
+    or outcome is :impossible(:obstacle(:later_deed(_)) | :tool_used_later(_, _))
+}
+
 pub fn explain(story: Story, act: Act, outcome: Outcome) -> List<Passage> {
+  // Something is always said, and it never reads as a success.
+  claim result.is_empty() == (outcome == :done)
+  claim every passage in result { passage.voice != :success }
+  claim result.any(passage => passage.voice == :refusal) == is_for_a_memory(outcome)
+
   // Every memory that's contradicted is quoted, in the words that the guest first used.
   claim if outcome is :contradicts(memories) {
     every memory in memories { result.has(quotation(story, memory)) }
+  }
+
+  // So is the memory of a gift that would be its own origin, and your own of a later evening.
+  claim match outcome {
+    :circular(origin) => result.has(quotation(story, origin))
+    :impossible(:obstacle(:later_deed(later))) => result.has(own_quotation(story, act.thing, later))
+    :impossible(:tool_used_later(thing, made)) => result.has(own_quotation(story, thing, made))
+    else => true
   }
 
   match outcome {
@@ -81,9 +100,13 @@ fn explain_obstacle(story: Story, act: Act, obstacle: Obstacle) -> List<Passage>
 
 // What you've done on a later evening is a memory too.
 fn own_memory(story: Story, thing: ThingId, stage: Stage) -> List<Passage> {
-  deed = prose.past_deed(story, thing, stage)
   [
     Passage { voice: :refusal, text: "That isn't how it happened. You were there yourself." },
-    Passage { voice: :guest, text: "You: “On {stage.since.title} I {deed}.”" },
+    own_quotation(story, thing, stage),
   ]
+}
+
+fn own_quotation(story: Story, thing: ThingId, stage: Stage) -> Passage {
+  deed = prose.past_deed(story, thing, stage)
+  Passage { voice: :guest, text: "You: “On {stage.since.title} I {deed}.”" }
 }

@@ -6,7 +6,7 @@ import ./planner
 import ./week { Week }
 import ./samples {
   give, gift_needles, leave, make, needles_origin, paper, remembers, sample_story, scarf_thanks,
-  sticks, wool,
+  sticks, week_of, wool,
 }
 
 // The sample's house, with other memories.
@@ -70,6 +70,20 @@ test "your own memory of a later evening is quoted too" {
 test "a gift that's handed back would never have been made" {
   expect refusal_of([give(:friday, gift_needles, :otto)])
     .starts_with("Then Otto's needles would go round and round, and never have been made.\nOtto:")
+}
+
+test "what can't be done in the house is explained, with no memory quoted" {
+  house = Story.new(week_of([:wool, :bulbs, :trowel]), []) else panic("there's nothing to finish")
+  planted = make(:wednesday, 1, :tulips)
+  expect refusal_of([make(:monday, 0, :scarf)], house)
+    == "You need the needles for that, and there's no sign of them on Monday."
+  expect refusal_of([give(:monday, 0, :ada), leave(:friday, 0, :hall)], house)
+    == "Ada has the wool."
+  expect refusal_of([make(:monday, 0, :tulips)], house) == "You can't do that with the wool."
+  expect refusal_of([planted, give(:friday, 1, :ada)], house)
+    == "The green shoots are best left alone."
+  expect refusal_of([planted, make(:friday, 1, :bouquet)], house)
+    == "The green shoots won't be ready until next week."
 }
 
 // Whether the memories could still come true after the act.
