@@ -22,6 +22,31 @@ pub type Game {
   pub readonly has_quit: Bool = false,
   announced: List<Memory> = [],  // those that the player has been told have come true
 }
+  claim every method { @story.follows_from(old @story) }
+  claim every method { (old @transcript).is_prefix_of(@transcript) }
+  // No command changes an earlier evening.
+  claim every method { (old @story.week).agrees_before(@story.week, old @evening) }
+  // Objects change only when the story allows it, and each of its refusals is explained.
+  claim every method {
+    @story.week == old @story.week or Story.attempt returned :done
+  }
+  claim every method { explains_each_attempt(@transcript, (old @transcript).size) }
+
+spec fn explains_each_attempt(transcript: [Passage], from: Int) -> Bool {
+  every Story.attempt(story, act) returned outcome {
+    every passage in refusal.explain(story, act, outcome) {
+      any at in max(from, 0)..transcript.size { transcript[at] == passage }
+    }
+  }
+}
+
+spec fn Game.refusals(self) -> Int { @transcript.count(passage => passage.voice == :refusal) }
+
+spec fn Game.has_only_spoken_since(self, earlier: Game) -> Bool {
+  @story.week == earlier.story.week and @evening == earlier.evening and @room == earlier.room
+}
+
+spec fn moves_all(order: Command) -> Bool { order is :pick_up_all | :drop_all(_) }
 
 // Why a command couldn't be tried.
 type Advice { text: Text }
@@ -54,12 +79,20 @@ pub fn Game.new(take story: Story) -> Game {
 fn Game.say(edit self, voice: Voice, text: Str) { @transcript.push(Passage { voice, text }) }
 
 pub fn Game.enter(edit self, line: Str) {
+  // A command that's refused changes no object, and leaves you where you were. With “all”, the
+  // same goes for each thing in turn (see `Game.attempt`).
+  claim if not moves_all(command.parse(line)) and @refusals() > (old self).refusals() {
+    @has_only_spoken_since(old self)
+  }
+
   @say(:typed, line)
   @obey(command.parse(line)) catch advice { @say(:aside, advice.text) }
   @report_progress()
 }
 
 fn Game.report_progress(edit self) {
+  claim @refusals() == (old self).refusals()
+
   settled =
     @story.heard().filter(memory => @story.is_settled(memory) and not @announced.has(memory))
   @announced.extend(settled)
@@ -83,6 +116,10 @@ fn Game.report_progress(edit self) {
 }
 
 fn Game.obey(edit self, order: Command) {
+  claim if not moves_all(order) and @refusals() > (old self).refusals() {
+    @has_only_spoken_since(old self)
+  }
+
   match order {
     :walk(room) => {
       @room = room
@@ -131,6 +168,8 @@ fn Game.look(edit self) {
 }
 
 fn Game.greet(edit self) {
+  claim @refusals() == (old self).refusals()
+
   if @story.at_the_door() is none { fail Advice { text: "Everyone has arrived." } }
   if @evening != :saturday {
     @evening = :saturday
@@ -148,6 +187,8 @@ fn Game.answer_door(edit self) {
 }
 
 fn Game.introduce(edit self, guest: Guest) {
+  claim @refusals() == (old self).refusals()
+
   @say(:narrator, "{guest.title} {guest.entrance}.")
   for memory in @story.memories.filter(each => each.guest == guest) {
     @say(:guest, prose.quote(@story, memory))
@@ -326,6 +367,8 @@ fn Game.check_tool(self, tool: Form) {
 // Makes the change if the story allows it, walking to the room where it's done, and says how it
 // went.
 fn Game.attempt(edit self, thing: ThingId, change: Change, room: Room, telling: Str) {
+  claim if @refusals() > (old self).refusals() { @has_only_spoken_since(old self) }
+
   act = Act { evening: @evening, thing, change }
   guests_before = @story.arrived.size
   outcome = @story.attempt(act)
