@@ -22,6 +22,10 @@ pub type Game {
   pub readonly has_quit: Bool = false,
   announced: List<Memory> = [],  // those that the player has been told have come true
 }
+  // A memory is announced only when it's been heard and has come true. The end is told once, with
+  // the last of them.
+  claim every memory in @announced { @story.memories.has(memory) and @story.is_settled(memory) }
+  claim @transcript.count_of(the_end) == if covers(@announced, @story.memories) { 1 } else { 0 }
   claim every method { @story.follows_from(old @story) }
   claim every method { (old @transcript).is_prefix_of(@transcript) }
   // No command changes an earlier evening.
@@ -31,6 +35,10 @@ pub type Game {
     @story.week == old @story.week or Story.attempt returned :done
   }
   claim every method { explains_each_attempt(@transcript, (old @transcript).size) }
+
+spec fn covers(announced: [Memory], memories: [Memory]) -> Bool {
+  not memories.is_empty() and every memory in memories { announced.has(memory) }
+}
 
 spec fn explains_each_attempt(transcript: [Passage], from: Int) -> Bool {
   every Story.attempt(story, act) returned outcome {
@@ -55,6 +63,8 @@ const opening = "It's Saturday, it's your birthday, and the invitations are stil
 
 const first_advice = "She's wearing it, and you've never seen it before. Try “how scarf”, or “answer” to let the next guest in."
 
+const the_end = Passage { voice: :success, text: "The End. Happy birthday! (“quit” to leave)" }
+
 const help_lines = [
   "kitchen, garden… – walk to a room",
   "party, mon, wed, fri – visit an evening",
@@ -76,7 +86,11 @@ pub fn Game.new(take story: Story) -> Game {
   game
 }
 
-fn Game.say(edit self, voice: Voice, text: Str) { @transcript.push(Passage { voice, text }) }
+fn Game.say(edit self, voice: Voice, text: Str) {
+  proved require voice != :success  // Only `report_progress` has good news.
+
+  @transcript.push(Passage { voice, text })
+}
 
 pub fn Game.enter(edit self, line: Str) {
   // A command that's refused changes no object, and leaves you where you were. With “all”, the
@@ -85,6 +99,10 @@ pub fn Game.enter(edit self, line: Str) {
     @has_only_spoken_since(old self)
   }
 
+  // The end has been told, once, just when the story is happy. One with no memories never ends.
+  claim @transcript.count_of(the_end)
+    == if @story.is_happy() and not @story.memories.is_empty() { 1 } else { 0 }
+
   @say(:typed, line)
   @obey(command.parse(line)) catch advice { @say(:aside, advice.text) }
   @report_progress()
@@ -92,27 +110,48 @@ pub fn Game.enter(edit self, line: Str) {
 
 fn Game.report_progress(edit self) {
   claim @refusals() == (old self).refusals()
+  claim covers(@announced, @story.memories)
+    == (@story.is_happy() and not @story.memories.is_empty())
 
   settled =
     @story.heard().filter(memory => @story.is_settled(memory) and not @announced.has(memory))
-  @announced.extend(settled)
-  for memory in settled {
-    news = if memory.fact is :brought(_) {
-      "{memory.guest.title}'s gift has an origin"
-    } else {
-      "{memory.guest.title}'s memory of {memory.evening.title} has come true"
-    }
-
-    @say(:success, "✓ {news}.")
-  }
-
   if settled.is_empty() { return }
-  if @story.is_happy() {
-    @say(:narrator, prose.ending(@story))
-    @say(:success, "The End. Happy birthday! (“quit” to leave)")
-  } else if @story.heard().all(memory => @story.is_settled(memory)) {
-    @say(:aside, "Back at the party, the doorbell is ringing. Type “answer”.")
+  prove not @announced.has(settled[0]) and @story.memories.has(settled[0])
+  prove @transcript.count_of(the_end) == 0
+  @announced.extend(settled)
+  prove every memory in @story.memories { @announced.has(memory) == @story.is_settled(memory) }
+  prove covers(@announced, @story.memories) == @story.is_happy()
+  @transcript.append(progress_report(@story, settled))
+}
+
+// What's said when these memories have just been settled.
+fn progress_report(story: Story, settled: [Memory]) -> List<Passage> {
+  claim result.count_of(the_end) == if story.is_happy() { 1 } else { 0 }
+  claim result.count(passage => passage.voice == :refusal) == 0
+
+  var report = settled.map(memory => good_news(memory))
+  if story.is_happy() {
+    report.extend([Passage { voice: :narrator, text: prose.ending(story) }, the_end])
+  } else if story.heard().all(memory => story.is_settled(memory)) {
+    report.push(Passage {
+      voice: :aside,
+      text: "Back at the party, the doorbell is ringing. Type “answer”.",
+    })
   }
+
+  report
+}
+
+fn good_news(memory: Memory) -> Passage {
+  claim result.voice == :success and result != the_end
+
+  news = if memory.fact is :brought(_) {
+    "{memory.guest.title}'s gift has an origin"
+  } else {
+    "{memory.guest.title}'s memory of {memory.evening.title} has come true"
+  }
+
+  Passage { voice: :success, text: "✓ {news}." }
 }
 
 fn Game.obey(edit self, order: Command) {

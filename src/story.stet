@@ -140,6 +140,7 @@ fn Story.contradicted_by(self, next: Week) -> List<Memory> {
 // Does the act if the memories allow it. A guest who objects comes in, if they're still outside.
 pub fn Story.attempt(edit self, act: Act) -> Outcome {
   claim if result == :done { @week == (old @week).after(act) } else { @week == old @week }
+  claim (old @week).agrees_before(@week, act.evening)
 
   // A fair act is always accepted, and any other is refused for the reason that applies.
   claim (result is :impossible(_)) == not (old @week).allows(act)
