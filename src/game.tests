@@ -192,6 +192,11 @@ test "a memory that comes true is announced" {
   )
 }
 
+test "a memory that has come true is ticked when it's recalled" {
+  expect answer_to("{scarf_given}, memories").lines().map(line => Text(line.cut(':').0))
+    == ["✓ Ada", "○ Otto", "○ Otto"]
+}
+
 test "a guest who isn't there can't be given anything" {
   expect answer_to("study, give wool to Jun") == "Jun isn't in the house on Saturday."
 }

@@ -126,32 +126,60 @@ fn contents(game: Game, title: Str, spot: Spot) {
 }
 
 fn obligations(story: Story, now: Evening, width: Size) {
+  // The title counts the memories that have been heard and haven't come true.
+  claim before ui.panel(title) {
+    spec left = story.memories.count(
+      memory => story.arrived.has(memory.guest) and not memory.is_true(story.week)
+    )
+    title == if story.is_happy() { "It all came true" } else { "To make happen: {left}" }
+  }
+
+  // Nothing is given away of a guest who's still outside.
+  claim before obligation(shown, memory) {
+    shown == story and story.memories.has(memory) and story.arrived.has(memory.guest)
+  }
+
+  claim every memory in story.memories {
+    if story.arrived.has(memory.guest) { obligation(memory: memory) called }
+  }
+
   heard = story.heard()
   left = heard.count(memory => not memory.is_true(story.week))
   title = if story.is_happy() { "It all came true" } else { "To make happen: {left}" }
   ui.panel(title, width: :fixed(width), height: :fill, () => {
-    ui.scroll(
-      "obligations",
-      takes_focus: false,
-      () => for evening in Evening.all {
-        due = heard.filter(memory => memory.evening == evening)
-        if due.is_empty() { continue }
-        ui.label(evening.title, style: Style {
-          color: evening_color(evening),
-          bold: true,
-          underline: evening == now,
-        })
-
-        for memory in due { obligation(story, memory) }
-      },
-    )
+    ui.scroll("obligations", takes_focus: false, () => agenda(story, heard, now))
     if story.at_the_door() is not none {
       ui.label("♪ The doorbell! (“answer”)", style: Style { color: evening_color(:saturday) })
     }
   })
 }
 
+// The memories, each under its evening.
+fn agenda(story: Story, memories: [Memory], now: Evening) {
+  claim every memory in memories { obligation(memory: memory) called }
+
+  for done, evening in Evening.all {
+    invariant every memory in memories {
+      if memory.evening.number() < done { obligation(memory: memory) called }
+    }
+
+    due = memories.filter(memory => memory.evening == evening)
+    if not due.is_empty() { section(story, due, evening, evening == now) }
+  }
+}
+
+fn section(story: Story, due: [Memory], evening: Evening, is_tonight: Bool) {
+  claim every memory in due { obligation(memory: memory) called }
+
+  heading = Style { color: evening_color(evening), bold: true, underline: is_tonight }
+  ui.label(evening.title, style: heading)
+  for memory in due { obligation(story, memory) }
+}
+
 fn obligation(story: Story, memory: Memory) {
+  claim before ui.label(mark) { (mark == "✓") == memory.is_true(story.week) }
+  claim ui.label called
+
   is_done = memory.is_true(story.week)
   style = Style { color: if is_done { :green } else { :usual }, dim: is_done }
   ui.row(() => {

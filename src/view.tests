@@ -58,6 +58,50 @@ test "every obligation of a party fits on an 80 by 24 screen, and is ticked by t
   expect screen.contains("It all came true") and screen.contains("The End.")
 }
 
+// The side pane's text on one line, since a long obligation wraps.
+fn pane_text(edit app: App) -> Text {
+  var session = ui.Session.new((80, 24))
+  render(edit session, edit app)
+    .lines()
+    .filter(line => line.ends_with("│"))
+    .filter_map(line => line.split_text("│").list().reversed().get(1))
+    .map(line => Text(line.trim()))
+    .filter(line => not line.is_empty())
+    .join(" ")
+}
+
+test "at each step of a party, the pane has what's been heard, under its evening and with its mark" (
+  seed: Seed,
+) {
+  prepared = walkthrough.prepare(seed)
+  var app = App { game: prepared.game, seed }
+  for line in prepared.commands {
+    app.game.enter(line)
+    story = app.game.story
+    var expected = List<Text>()
+    for evening in Evening.all {
+      for memory in story.memories {
+        if memory.evening != evening or not story.arrived.has(memory.guest) { continue }
+        expected.push_unique(evening.title)
+        waiting = if memory.fact is :brought(_) { "◇" } else { "○" }
+        mark = if memory.is_true(story.week) { "✓" } else { waiting }
+        expected.push("{mark} {prose.obligation(story, memory)}")
+      }
+    }
+
+    if story.arrived.size < 5 { expected.push("♪ The doorbell! (“answer”)") }
+    expect pane_text(edit app) == expected.join(" ")
+  }
+}
+
+test "a refusal and its quote reach the screen, and the count goes down only for what comes true" {
+  (_, refused) = after_typing("answer\rstudy\rknit mittens\r")
+  expect refused.contains("That isn't how it happened.") and refused.contains("To make happen: 3")
+  expect refused.cut_text("That isn't how it happened.").1?.contains("Ada: “Thank you for") == true
+  (_, given) = after_typing("answer\rstudy\rknit scarf\rmon\rgive scarf to Ada\r")
+  expect given.contains("✓ Give Ada the scarf") and given.contains("To make happen: 2")
+}
+
 test "Page Up scrolls the story back, and the next command returns to its end" {
   long = "help\r".repeat(2)
   expect not after_typing(long).1.contains("Guests From Next Week")
