@@ -158,6 +158,13 @@ pub proof fn tools_last(form: Form, other: Form) {
 // The forms that one recipe can turn this one into.
 pub fn Form.products(self) -> List<Form> { Form.all.filter(form => form.source() == self) }
 
+// Nothing is made from two different materials, so the planner has no routes to choose between.
+pub proof fn has_one_recipe(form: Form, one: Form, other: Form) {
+  require one.products().has(form), other.products().has(form)
+
+  claim one == other
+}
+
 // The forms that lead to this one, from its raw material up to and including itself.
 pub fn Form.lineage(self) -> List<Form> {
   var forms: List<Form> = [self]

@@ -84,6 +84,17 @@ pub fn History.stage_on(self, evening: Evening) -> Stage {
     else panic("every history begins on Saturday")
 }
 
+// What's ready stays as it is, and ready, until you next do something with it.
+pub proof fn nothing_spoils(life: History, evening: Evening, later: Evening) {
+  require evening.number() <= later.number()
+  require every stage in life.stages {
+    not (evening.number() < stage.since.number() <= later.number())
+  }
+
+  claim life.stage_on(later) == life.stage_on(evening)
+  claim if life.stage_on(evening).is_ripe(evening) { life.stage_on(later).is_ripe(later) }
+}
+
 // Where the object is at the end of this evening, or none if a guest has it.
 pub fn History.spot_on(self, evening: Evening) -> Spot? {
   claim result

@@ -9,12 +9,23 @@ import ./memory { Memory }
 import ./week { Act, ThingId, Week }
 
 // The acts that are still to do, and the week that they lead to.
-pub data Plan { acts: List<Act>, outcome: Week }
+pub type Plan {
+  pub readonly acts: List<Act>,
+  pub readonly outcome: Week,
+  pub readonly weeks: ProofOnly<List<Week>>,  // before each act, and then after the last
+}
+  // A plan takes no short cuts: each act is possible in its turn, and has its usual effect.
+  claim @weeks.size == @acts.size + 1 and @weeks[@acts.size] == @outcome
+  claim every at, act in @acts {
+    @weeks[at].after(act) returns next and next == @weeks[at + 1]
+  }
+  claim every method { @weeks[0] == (old @weeks)[0] }
 
 // Adds the act, unless it's impossible.
 fn Plan.try_to(edit self, act: Act) -> Bool {
   @outcome = @outcome.after(act) catch _ { return false }
   @acts.push(act)
+  @weeks = proof_only(@weeks + [@outcome])
   true
 }
 
@@ -48,7 +59,9 @@ fn Plan.make_next(edit self, evening: Evening, memories: [Memory]) -> Bool {
 
 // Gets as far as it can, so the outcome has to be checked.
 pub fn plan(week: Week, memories: [Memory]) -> Plan {
-  var draft = Plan { acts: [], outcome: week }
+  claim result.weeks[0] == week
+
+  var draft = Plan { acts: [], outcome: week, weeks: proof_only([week]) }
   for evening in Evening.all {
     while draft.make_next(evening, memories) {}
     for memory in memories {
@@ -62,6 +75,7 @@ pub fn plan(week: Week, memories: [Memory]) -> Plan {
 
 pub fn can_come_true(week: Week, memories: [Memory]) -> Bool {
   claim if memories.is_empty() { result }
+  claim result == every memory in memories { memory.is_true(plan(week, memories).outcome) }
 
   outcome = plan(week, memories).outcome
   memories.all(memory => memory.is_true(outcome))

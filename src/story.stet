@@ -25,6 +25,15 @@ pub spec fn Story.follows_from(self, earlier: Story) -> Bool {
     }
 }
 
+// What it means not to be stuck: some possible acts lead from this week to one where all is true.
+pub proof fn there_is_a_way_to_finish(story: Story) {
+  spec way = planner.plan(story.week, story.memories)
+
+  claim way.weeks[0] == story.week
+  claim every at, act in way.acts { way.weeks[at].after(act) == way.weeks[at + 1] }
+  claim every memory in story.memories { memory.is_true(way.weeks[way.acts.size]) }
+}
+
 // Returns none if the memories can't all come true.
 pub fn Story.new(take week: Week, take memories: List<Memory>) -> Story? {
   claim (result is not none) == planner.can_come_true(week, memories)
