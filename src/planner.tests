@@ -1,5 +1,6 @@
 import ./memory { Fact }
 import ./samples { give, leave, make, remembers, week_of }
+import ./search
 
 test "a tool is made first, and is lent only once it's been used" {
   memories = [
@@ -76,7 +77,7 @@ fn search_finds_a_way(start: Week, memories: [Memory]) -> Bool {
   false
 }
 
-type Puzzle = vase | kite | tulips | scarf
+type Puzzle = vase | kite | tulips | scarf | gift_boat | gift_spoon
 
 // Which of three memories to leave out, or 3 for none.
 type Forgotten = Size where it <= 3
@@ -98,12 +99,27 @@ fn Puzzle.set_up(self, evenings: [Evening; 3]) -> (Week, List<Memory>) {
       [:wool, :sticks, :penknife],
       [(0, :scarf, :received), (1, :needles, :received), (2, :penknife, :received)],
     )
+    :gift_boat => (
+      [:paper, :boat],
+      [(0, :boat, :watched), (0, :boat, :brought(1)), (1, :sunken_boat, :watched)],
+    )
+    :gift_spoon => (
+      [:log, :penknife, :ginger, :spoon],
+      [(0, :spoon, :watched), (0, :spoon, :brought(3)), (2, :beer, :received)],
+    )
   }
 
   (
     week_of(forms),
     List.filled_by(3, at => remembers(:ada, evenings[at], facts[at].0, facts[at].1, facts[at].2)),
   )
+}
+
+// This also checks the quicker search, which judges whole parties in story.tests.
+fn check_against_searches(week: Week, memories: [Memory]) {
+  has_a_way = search_finds_a_way(week, memories)
+  expect can_come_true(week, memories) == has_a_way
+  expect search.finds_a_way(week, memories) == has_a_way
 }
 
 test "the planner gives up only when a full search does" (
@@ -115,10 +131,10 @@ test "the planner gives up only when a full search does" (
   var (week, memories) = puzzle.set_up(evenings)
   if forgotten < memories.size { _ = memories.remove(forgotten) }
   for choice in choices {
-    expect can_come_true(week, memories) == search_finds_a_way(week, memories)
+    check_against_searches(week, memories)
     acts = all_acts(week)
     week = week.after(acts[choice % acts.size]) catch _ { continue }
   }
 
-  expect can_come_true(week, memories) == search_finds_a_way(week, memories)
+  check_against_searches(week, memories)
 }

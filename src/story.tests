@@ -1,3 +1,6 @@
+import random
+import ./party { Seed }
+import ./search
 import ./samples {
   boat_sighting, gift_needles, give, leave, make, needles_origin, paper, sample_story, scarf_thanks,
   sticks, week_of, whittling, wool,
@@ -62,4 +65,53 @@ test "a gift can't be handed back as its own origin" {
 
 test "a story that can't be finished isn't started" {
   expect Story.new(week_of([:wool]), [scarf_thanks]) is none
+}
+
+// An act on any object and evening. Half of the gifts and moves are what some memory asks for.
+fn random_act(story: Story, edit rng: random.Rng) -> Act {
+  evening = Evening.all[rng.below(Evening.all.size)]
+  memory = story.memories[rng.below(story.memories.size)]
+  thing = rng.below(story.week.things.size)
+  product = rng.choice(story.week.things[thing].stage_on(evening).form.products())
+  match rng.below(8) {
+    0 => Act { evening, thing: memory.thing, change: memory.final_change() }
+    1 => Act { evening: memory.evening, thing: memory.thing, change: memory.final_change() }
+    2 => leave(evening, thing, Room.all[rng.below(Room.all.size)])
+    _ if product is some(form) => make(evening, thing, form)
+    else => give(evening, thing, memory.guest)
+  }
+}
+
+// Judges what the story made of a possible act, which would have led to `next`.
+fn check_outcome(before: Story, next: Week, outcome: Outcome) {
+  undone =
+    before.memories.filter(memory => memory.is_true(before.week) and not memory.is_true(next))
+  if outcome is :contradicts(quoted) and undone.is_empty() {
+    // The quoted memories rule the act out, and none of them is quoted needlessly.
+    expect not search.finds_a_way(next, quoted)
+    for spared in quoted {
+      expect search.finds_a_way(next, quoted.filter(memory => memory != spared))
+    }
+  } else if undone.is_empty() {
+    expect outcome == :done and search.finds_a_way(next, before.memories)
+  } else {
+    expect outcome == :contradicts(undone)
+  }
+}
+
+test "in a whole party, an act is refused just when a search finds no way to finish after it" (
+  seed: Seed,
+  luck: u32,
+) {
+  rehearsed = party.generate(seed)
+  var story = Story.new(rehearsed.week, rehearsed.memories) else panic("it can be finished")
+  var rng = random.new(luck)
+  for _ in 0..rng.below(6) { story.answer_door() }
+  for _ in 0..60 {
+    act = random_act(story, edit rng)
+    next = story.week.after(act) catch _ { continue }
+    before = copy story
+    outcome = story.attempt(act)
+    if outcome is not :circular(_) { check_outcome(before, next, outcome) }
+  }
 }
