@@ -408,6 +408,15 @@ fn Game.check_tool(self, tool: Form) {
 fn Game.attempt(edit self, thing: ThingId, change: Change, room: Room, telling: Str) {
   claim if @refusals() > (old self).refusals() { @has_only_spoken_since(old self) }
 
+  // The story alone decides, and what it allows is told as done.
+  claim Story.attempt.calls.size == 1
+  claim before Story.attempt(_, act) { act == Act { evening: old @evening, thing, change } }
+  claim if Story.attempt returned :done {
+    @transcript == old @transcript + [Passage { voice: :narrator, text: telling }] and @room == room
+  } else {
+    @has_only_spoken_since(old self)
+  }
+
   act = Act { evening: @evening, thing, change }
   guests_before = @story.arrived.size
   outcome = @story.attempt(act)

@@ -4,7 +4,8 @@ import ./history { Spot }
 import ./house { Evening, Room }
 import ./passage { Passage }
 import ./prose
-import ./samples { leave }
+import ./samples { give, leave, make }
+import ./week { Act }
 
 test "a party's own commands complete it, with nothing refused or misunderstood" (seed: Seed) {
   Walkthrough { game: start, commands } = prepare(seed)
@@ -116,6 +117,38 @@ test "however a player meddles, the rules hold, and the hints then finish the st
 
   expect game.story.is_happy()
   check_tools(game.story)
+}
+
+// Every act on this evening that a player could ask for: its object is known, and its guest is in.
+fn acts_on_offer(story: Story, evening: Evening) -> List<Act> {
+  guests = Room.all.flat_map(room => story.guests_in(evening, room))
+  story.week.ids().filter(thing => story.has_appeared(thing)).flat_map(thing => {
+    products = story.week.things[thing].stage_on(evening).form
+      .products()
+      .filter(
+        form => form.tool().map(tool => not story.tools_on(evening, tool).is_empty()) else true
+      )
+    products.map(form => make(evening, thing, form))
+      + guests.first_items(2).map(guest => give(evening, thing, guest))
+      + [leave(evening, thing, :hall)]
+  })
+}
+
+test "whatever the story allows can be typed, and is then done" (seed: Seed, luck: u32, moves: u8) {
+  var start = prepare(seed).game, rng = random.new(luck)
+  for _ in 0..moves % 64 { start.enter(meddle(start, edit rng)) }
+
+  for act in acts_on_offer(start.story, Evening.all[rng.below(Evening.all.size)]) {
+    var story = copy start.story
+    if story.attempt(act) != :done { continue }
+    var game = copy start
+    for _ in 0..6 {
+      game.enter(guide.preparation(game.story, game.position(), act) else break)
+    }
+
+    game.enter(guide.final_command(game.story, act))
+    expect game.story.week.things[act.thing] == story.week.things[act.thing]
+  }
 }
 
 // The game after these commands, and all that they were answered with.
