@@ -3,6 +3,10 @@
 // It doesn't have to search. There's one way to make each form, nothing spoils, and tools don't
 // wear out. So if anything works, this does: make each thing as early as the memories allow, and
 // give things away last.
+//
+// That also takes two things of the memories, which party.tests checks. Nothing more is made of
+// what a guest came across, and what could become a tool isn't wanted for anything else. Without
+// them, the planner would miss some ways to finish, and fair acts would be refused.
 import ./forms { Form }
 import ./house { Evening }
 import ./memory { Memory }
