@@ -16,9 +16,6 @@ data Options {
 
 Options is cli.Cli { party as "-p --party NUMBER" }
 
-// Random parties have short numbers, so that they're easy to note down and play again.
-const random_parties = 100_000
-
 // How long the program has to finish after a signal such as SIGTERM.
 const time_to_stop = 5s
 
@@ -37,7 +34,7 @@ fn run_on_screen(edit app: App) -> ui.Ending {
 
 fn main() -> u8 {
   options = cli.read<Options>("guests") catch e { return cli.report(e) }
-  seed = options.party else party.Seed(Random.below(random_parties))
+  seed = options.party else party.Seed(Random.below(party.random_parties))
   prepared = walkthrough.prepare(seed)
   if options.solution {
     for line in prepared.commands { Console.print(line) }

@@ -9,6 +9,9 @@ import ./week { Act, Change, ThingId, Week }
 
 pub type Seed = u32
 
+// Random parties have short numbers, so that they're easy to note down and play again.
+pub const random_parties = 100_000
+
 pub data Party {
   week: Week,  // before anything has been done
   memories: List<Memory>,
