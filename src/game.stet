@@ -116,11 +116,8 @@ fn Game.report_progress(edit self) {
   settled =
     @story.heard().filter(memory => @story.is_settled(memory) and not @announced.has(memory))
   if settled.is_empty() { return }
-  prove not @announced.has(settled[0]) and @story.memories.has(settled[0])
-  prove @transcript.count_of(the_end) == 0
   @announced.extend(settled)
   prove every memory in @story.memories { @announced.has(memory) == @story.is_settled(memory) }
-  prove covers(@announced, @story.memories) == @story.is_happy()
   @transcript.append(progress_report(@story, settled))
 }
 

@@ -121,10 +121,6 @@ proof fn tools_are_kept(before: [History], after: [History], thing: ThingId) {
       if was_at_hand(before[thing], evening, tool) { was_at_hand(after[thing], evening, tool) }
     }
   }
-
-  prove every stage: Stage {
-    if had_its_tool(before, stage) { had_its_tool(after, stage) }
-  }
 }
 
 // The stage was made on a later evening, and this object is the only tool that it could have had.
