@@ -34,6 +34,8 @@
   the work is done, or to the guest.
 - A guest visits on just the evenings that they remember. Anything that no memory needs can be given
   to any guest who's in the house.
+- A gift can't be handed back to its bringer, on the evening and in the form that they remember,
+  until you've given them the one that you made.
 - A thing that a guest "came across" has to be in that room, and ready, at the end of that evening.
 - A refusal says “Mabel has the needles by then” if the quoted memory gives her the recipe's tool on
   an earlier evening, and “Tonight is too late” if it needs what you're making, but sooner. It says
