@@ -164,6 +164,19 @@ test "a refusal's reason goes with the memory that's quoted" {
     and needed.contains("the portrait")
 }
 
+test "you can't knit with needles that a guest took on Monday, once the gift has gone too" {
+  gift_gone = "answer, hall, whittle needles, parlour, wednesday, give old needles to Noor"
+  expect answer_to("{gift_gone}, parlour, knit scarf", party: 24).starts_with(
+    "That isn't how it happened. Hugo has the needles by then.\nHugo: “I've brought you the needles."
+  )
+}
+
+test "needles that were whittled after the scarf was knitted can't stand in for the gift" {
+  whittled_last = "answer, hall, take penknife, parlour, wednesday, knit scarf, whittle needles"
+  expect answer_to("{whittled_last}, party, give old needles to Priya", party: 1)
+    .ends_with("You: “On Wednesday I knitted the scarf with the needles.”")
+}
+
 test "a guest whom you're about to contradict is heard first" {
   lines = answer_to("study, whittle needles").lines().map(line => Text(line))
   expect lines[0].starts_with("Something stays your hand.")
