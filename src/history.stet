@@ -13,12 +13,17 @@ pub type Deed = make(Form) | give(Guest)
 // A stretch of an object's life, which a deed begins.
 pub data Stage {
   since: Evening,
+  turn: Size = 0,  // its place among that evening's deeds, whatever objects they were done to
   form: Form,
   ripe_from: Size,  // an evening's number, which may be after the week is over
   owner: Guest? = none,
 }
 
 pub fn Stage.is_ripe(self, evening: Evening) -> Bool { @ripe_from <= evening.number() }
+
+pub fn Stage.is_before(self, other: Stage) -> Bool {
+  @since.number() < other.since.number() or (@since == other.since and @turn < other.turn)
+}
 
 pub fn Stage.deed(self) -> Deed {
   if @owner is some(guest) { :give(guest) } else { :make(@form) }
@@ -146,7 +151,7 @@ pub spec fn History.allows_moving(self, evening: Evening) -> Bool {
   @stage_on(evening).owner is none and @stage_on(evening).form.kind != :fixture
 }
 
-pub fn History.record(edit self, evening: Evening, deed: Deed) {
+pub fn History.record(edit self, evening: Evening, deed: Deed, turn: Size = 0) {
   claim succeeds == (old self).allows(evening, deed)
   claim if fails { identical(self, old self) }
 
@@ -157,7 +162,9 @@ pub fn History.record(edit self, evening: Evening, deed: Deed) {
 
   // The past is kept, and the deed is added to it.
   claim if succeeds { @stages == old @stages + [@latest()] }
-  claim if succeeds { @latest().since == evening and @latest().deed() == deed }
+  claim if succeeds {
+    @latest().since == evening and @latest().turn == turn and @latest().deed() == deed
+  }
 
   // The change shows on this evening and on every later one, and on no earlier one.
   claim every other: Evening {
@@ -174,9 +181,9 @@ pub fn History.record(edit self, evening: Evening, deed: Deed) {
   if @obstacle_to(evening, deed) is some(obstacle) { fail obstacle }
   for number in evening.number()..@moves.size { @moves[number] = none }
   match deed {
-    :give(guest) => @stages.push(Stage { ..@latest(), since: evening, owner: guest })
+    :give(guest) => @stages.push(Stage { ..@latest(), since: evening, turn, owner: guest })
     :make(form) => {
-      @stages.push(Stage { since: evening, form, ripe_from: evening.number() + form.wait })
+      @stages.push(Stage { since: evening, turn, form, ripe_from: evening.number() + form.wait })
       @moves[evening.number()] = if form.kind == :fixture {
         :room(form.recipe().room)
       } else {

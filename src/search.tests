@@ -61,25 +61,31 @@ fn futures(start: History, memories: [Memory]) -> List<List<Stage>> {
 // An object's future, and how many of its stages it has already.
 data Future { stages: List<Stage>, lived: Size }
 
-// A tool can be given away on the evening that it's used, but only afterward.
-fn Future.can_serve(self, tool: Form, evening: Evening, is_still_to_do: Bool) -> Bool {
-  last = @stages[@stages.size - 1]
-  is_gone = last.owner is not none
-    and if last.since == evening {
-      is_still_to_do and @stages.size == @lived
-    } else {
-      last.since.number() < evening.number()
-    }
+// An evening's number, a part of that evening, and a turn within the part.
+type Time = (Int, Int, Int)
 
-  not is_gone
-    and @stages.any(stage => stage.form == tool and stage.since.number() <= evening.number())
+// What's been lived comes first in its evening. Then tools are made, then used, then given away.
+fn Future.time_of(self, at: Int) -> Time {
+  stage = @stages[at]
+  if at < @lived { return (stage.since.number(), 0, stage.turn) }
+  part = if stage.owner is not none { 3 } else if stage.form.kind == :tool { 1 } else { 2 }
+  (stage.since.number(), part, 0)
+}
+
+fn Future.can_serve(self, tool: Form, time: Time) -> Bool {
+  var can = false
+  for at, stage in @stages {
+    if @time_of(at) < time { can = stage.form == tool and stage.owner is none }
+  }
+
+  can
 }
 
 fn Future.is_equipped_by(self, tools: [Future]) -> Bool {
   for at, stage in @stages {
     if at == 0 or stage.owner is not none { continue }
     tool = stage.form.tool() else continue
-    if not tools.any(each => each.can_serve(tool, stage.since, at >= @lived)) { return false }
+    if not tools.any(each => each.can_serve(tool, @time_of(at))) { return false }
   }
 
   true

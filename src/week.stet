@@ -17,19 +17,15 @@ pub type Hitch =
   // It's the only tool that this stage could have been made with.
   | tool_used_later(ThingId, Stage)
 
-// The object had become this tool by that evening, and wasn't given away on an earlier one.
-pub spec fn was_at_hand(life: History, evening: Evening, tool: Form) -> Bool {
-  (any stage in life.stages {
-    stage.form == tool and stage.since.number() <= evening.number()
-  })
-    and every stage in life.stages {
-      stage.owner is none or evening.number() <= stage.since.number()
-    }
+// The object became this tool before that stage was made, and wasn't given away until afterward.
+pub spec fn was_at_hand(life: History, made: Stage, tool: Form) -> Bool {
+  (any stage in life.stages { stage.form == tool and stage.is_before(made) })
+    and every stage in life.stages { stage.owner is none or made.is_before(stage) }
 }
 
 pub spec fn had_its_tool(things: [History], stage: Stage) -> Bool {
   if stage.owner is none and stage.form.tool() is some(tool) {
-    any life in things { was_at_hand(life, stage.since, tool) }
+    any life in things { was_at_hand(life, stage, tool) }
   } else {
     true
   }
@@ -71,13 +67,30 @@ pub fn Week.tools_on(self, evening: Evening, tool: Form) -> List<ThingId> {
 
 pub fn Week.ids(self) -> List<ThingId> { List.filled_by(@things.size, id => ThingId(id)) }
 
-// Whether the object was this tool for some of the evening, even if it was then given away.
-fn could_serve(thing: History, evening: Evening, tool: Form) -> Bool {
-  proved require every form: Form { form.source() != tool }
-  claim result == was_at_hand(thing, evening, tool)
+// The turn for a deed that comes after everything else on this evening.
+fn Week.next_turn(self, evening: Evening) -> Size {
+  claim every life in @things {
+    every stage in life.stages {
+      if stage.since == evening { stage.turn < result }
+    }
+  }
 
-  stage = thing.stage_on(evening)
-  stage.form == tool and (stage.owner is none or stage.since == evening)
+  var last: Size = 0
+  for life in @things {
+    for stage in life.stages {
+      if stage.since == evening { last = max(last, stage.turn) }
+    }
+  }
+
+  last + 1
+}
+
+// Whether the object was this tool, and yours, at the moment when that stage was made.
+fn could_serve(thing: History, made: Stage, tool: Form) -> Bool {
+  claim result == was_at_hand(thing, made, tool)
+
+  was_yours = thing.latest().owner is none or made.is_before(thing.latest())
+  was_yours and thing.stages.any(stage => stage.form == tool and stage.is_before(made))
 }
 
 fn lacks_tool(things: [History], stage: Stage) -> Bool {
@@ -85,10 +98,10 @@ fn lacks_tool(things: [History], stage: Stage) -> Bool {
 
   if stage.owner is not none { return false }
   tool = stage.form.tool() else return false
-  not things.any(other => could_serve(other, stage.since, tool))
+  not things.any(other => could_serve(other, stage, tool))
 }
 
-// The first thing that was made with a tool that the house didn't have that evening.
+// The first thing that was made with a tool that the house didn't have at the time.
 fn made_without_tool(things: [History]) -> (ThingId, Stage)? {
   claim (result is none) == had_their_tools(things)
 
@@ -116,9 +129,9 @@ proof fn tools_are_kept(before: [History], after: [History], thing: ThingId) {
 
   claim had_their_tools(after)
 
-  prove every evening: Evening {
+  prove every made: Stage {
     every tool: Form {
-      if was_at_hand(before[thing], evening, tool) { was_at_hand(after[thing], evening, tool) }
+      if was_at_hand(before[thing], made, tool) { was_at_hand(after[thing], made, tool) }
     }
   }
 }
@@ -128,7 +141,7 @@ pub spec fn Week.is_only_tool(self, thing: ThingId, evening: Evening, made: Stag
   made.owner is none
     and evening.number() < made.since.number()
     and made.form.tool() is some(tool)
-    and every id, life in @things { was_at_hand(life, made.since, tool) == (id == thing) }
+    and every id, life in @things { was_at_hand(life, made, tool) == (id == thing) }
 }
 
 // Whether the act is possible in the house, whatever the guests remember.
@@ -179,6 +192,15 @@ pub fn Week.after(self, act: Act) -> Week {
     }
   }
 
+  // A deed comes after everything else that has been done on its evening.
+  claim if succeeds and act.change is :deed(_) {
+    every life in @things {
+      every stage in life.stages {
+        if stage.since == act.evening { stage.is_before(result.things[act.thing].latest()) }
+      }
+    }
+  }
+
   // What's said to be in the way really is.
   claim if fails Hitch.no_tool(tool) {
     act.change is :deed(:make(form)) and form.tool() == tool and not @has_tool(act.evening, tool)
@@ -198,7 +220,7 @@ pub fn Week.after(self, act: Act) -> Week {
   var things = copy @things
   match act.change {
     :move(spot) => things[act.thing].move(act.evening, spot)
-    :deed(deed) => things[act.thing].record(act.evening, deed)
+    :deed(deed) => things[act.thing].record(act.evening, deed, @next_turn(act.evening))
   } catch obstacle {
     fail Hitch.obstacle(obstacle)
   }
