@@ -250,6 +250,12 @@ test "a hint gives the next goal, and the next command toward it" {
     == "Someone is at the door. Type “answer”."
 }
 
+test "a hint sends you to the door, if a guest who's still outside would object to the next step" {
+  // Otto remembers the needles being whittled on Wednesday, so they can't be made tonight.
+  expect answer_to("hall, take penknife, parlour, hint", party: 1)
+    == "Someone is at the door. Type “answer”."
+}
+
 test "only the guests at the party remember the week" {
   expect answer_to("answer, ask Ada").starts_with("○ Ada: “Thank you for the scarf!")
   expect answer_to("mon, ask Ada").starts_with("This is Monday's Ada")
