@@ -58,7 +58,11 @@ fn spot_of(story: Story, thing: ThingId, evening: Evening) -> Spot {
 }
 
 // The next act toward the memories that have been heard, so that a hint gives nothing else away.
-pub fn next_act(story: Story) -> Act? { planner.plan(story.week, story.heard()).acts.first() }
+pub fn next_act(story: Story) -> Act? {
+  claim if result is some(act) { story.is_fair(act) }
+
+  planner.plan(story.week, story.heard()).acts.first()
+}
 
 // The command that a hint suggests, or none if the story is over.
 pub fn hint(story: Story, position: Position) -> Text? {

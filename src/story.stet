@@ -115,6 +115,11 @@ pub spec fn Story.can_become(self, next: Week) -> Bool {
   }
 }
 
+// The act is possible, and nobody would object to it, whether or not they've arrived.
+pub spec fn Story.is_fair(self, act: Act) -> Bool {
+  @week.after(act) returns next and not @passes_off_gift(act) and @can_become(next)
+}
+
 // Changing to this week would make each of these memories false, or leave no way to satisfy them.
 pub spec fn Story.is_contradicted(self, quoted: [Memory], next: Week) -> Bool {
   (every memory in quoted { memory.is_true(@week) and not memory.is_true(next) })
@@ -152,6 +157,7 @@ pub fn Story.attempt(edit self, act: Act) -> Outcome {
   claim (old @week).agrees_before(@week, act.evening)
 
   // A fair act is always accepted, and any other is refused for the reason that applies.
+  claim (result == :done) == (old self).is_fair(act)
   claim (result is :impossible(_)) == not (old @week).allows(act)
   claim if (old @week).allows(act) {
     spec next = (old @week).after(act)

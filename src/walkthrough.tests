@@ -111,8 +111,14 @@ test "however a player meddles, the rules hold, and the hints then finish the st
     check_command(before, game)
   }
 
+  meddled = game.transcript.size
   for _ in 0..200 {
     game.enter(guide.hint(game.story, game.position()) else break)
+  }
+
+  // No hint is refused or misunderstood.
+  for passage in game.transcript[meddled..] {
+    expect passage.voice is not :refusal | :aside or passage.text.contains("doorbell is ringing")
   }
 
   expect game.story.is_happy()
