@@ -40,6 +40,8 @@
 - A refusal says “Mabel has the needles by then” if the quoted memory gives her the recipe's tool on
   an earlier evening, and “Tonight is too late” if it needs what you're making, but sooner. It says
   “You'll be needing that” only if the memory can't come true without what you'd part with or use up.
+- A hint goes by the memories that you've heard. If a guest on the doorstep would object to its next
+  step, it sends you to the door.
 - Dropping “all” or “everything” puts down each thing in your pockets in the screen's order, as if
   you had typed a command for each. Things are given one at a time.
 - “What do you want to look into?” is only for a command that names nothing, as “examine” and “how do

@@ -58,10 +58,12 @@ fn spot_of(story: Story, thing: ThingId, evening: Evening) -> Spot {
 }
 
 // The next act toward the memories that have been heard, so that a hint gives nothing else away.
+// There's none if a guest who's still outside would object to it, and so has to be heard first.
 pub fn next_act(story: Story) -> Act? {
   claim if result is some(act) { story.is_fair(act) }
 
-  planner.plan(story.week, story.heard()).acts.first()
+  act = try planner.plan(story.week, story.heard()).acts.first()
+  if story.would_accept(act) { act } else { none }
 }
 
 // The command that a hint suggests, or none if the story is over.

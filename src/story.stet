@@ -151,6 +151,14 @@ fn Story.contradicted_by(self, next: Week) -> List<Memory> {
   planner.to_blame(next, if planner.can_come_true(next, heard) { @memories } else { heard })
 }
 
+// Whether `attempt` would do the act. Asking brings nobody in.
+pub fn Story.would_accept(self, act: Act) -> Bool {
+  claim result == @is_fair(act)
+
+  next = @week.after(act) catch _ { return false }
+  @circle_closed_by(act) is none and @contradicted_by(next).is_empty()
+}
+
 // Does the act if the memories allow it. A guest who objects comes in, if they're still outside.
 pub fn Story.attempt(edit self, act: Act) -> Outcome {
   claim if result == :done { @week == (old @week).after(act) } else { @week == old @week }
