@@ -184,6 +184,15 @@ test "a guest whom you're about to contradict is heard first" {
   expect lines[lines.size - 1].starts_with("Otto: “I was there on Wednesday when you whittled")
 }
 
+test "a gift that's spoken of before it arrives is said to be on the doorstep" {
+  // Ada comes in early to object, and mentions the teapot that Felix has yet to bring.
+  ada_objects = "kitchen, boil jam, give spoon to Priya"
+  expect answer_to(ada_objects, party: 1).contains("I came across Felix's mended teapot")
+  verb = each("how", "history", "take", "mend")
+  expect answer_to("{ada_objects}, {verb} Felix's mended teapot", party: 1)
+    == "Felix is still outside, with the teapot. Type “answer”."
+}
+
 test "a gift and its younger self are told apart" {
   both = "answer, wed, study, whittle needles"
   expect answer_to("{both}, drop needles")
