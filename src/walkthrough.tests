@@ -2,6 +2,8 @@ import random
 import ./forms { Form }
 import ./history { Spot }
 import ./house { Evening, Room }
+import ./memory { Memory }
+import ./names
 import ./passage { Passage }
 import ./prose
 import ./samples { give, leave, make }
@@ -213,6 +215,38 @@ test "every verb that moves things understands “all” and “everything”" (
       check_only_says(game, "{verb} {all} to {guest}", "Give one thing at a time.")
       check_only_says(game, "{verb} {guest} {all}", "Give one thing at a time.")
     }
+  }
+}
+
+// What a guest has mentioned is either described, or said to be with a guest who's still outside.
+fn check_mentioned(game: Game, memory: Memory) {
+  name = names.with_article(game.story, memory.thing, memory.form.noun)
+  if game.story.has_appeared(memory.thing) {
+    for verb in ["how", "history"] {
+      expect replies(game, ["{verb} {name}"]).1[0].voice == :narrator
+    }
+
+    return
+  }
+
+  origin = game.story.origin_of(memory.thing) else panic("only a gift can be absent")
+  advice = "{origin.guest.title} is still outside, with the {origin.form.noun}. Type “answer”."
+  for verb in ["how", "history", "take", "drop", "give Ada", memory.form.recipe().verb.name] {
+    check_only_says(game, "{verb} {name}", advice)
+  }
+}
+
+test "whatever a guest mentions can be asked about, in whatever order the guests come in" (
+  seed: Seed,
+  luck: u32,
+) {
+  // Guests come to the door in the order of their first memories.
+  var rehearsed = party.generate(seed), rng = random.new(luck)
+  rng.shuffle(edit rehearsed.memories)
+  var game = Game.new(Story.new(rehearsed.week, rehearsed.memories) else panic("it has a plan"))
+  while game.story.at_the_door() is not none {
+    game.enter("answer")
+    for memory in game.story.heard() { check_mentioned(game, memory) }
   }
 }
 
