@@ -46,4 +46,6 @@
   you had typed a command for each. Things are given one at a time.
 - “What do you want to look into?” is only for a command that names nothing, as “examine” and “how do
   I knit” do. Scenery, such as the fire, “plays no part in your week”.
+- A guest who comes in early may mention a gift that's still outside. Naming it gets “Felix is still
+  outside, with the teapot”.
 - A party's number is from 0 to 4,294,967,295. Nothing is saved.

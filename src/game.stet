@@ -260,7 +260,7 @@ fn Game.recall(edit self, take memories: List<Memory>) {
 
 fn Game.subjects(self, words: Words) -> List<ThingId> {
   things = journal.subjects(@story, words)
-  if things.is_empty() { fail Advice { text: "That plays no part in your week." } }
+  if things.is_empty() { fail @not_found(words, "That plays no part in your week.") }
   things
 }
 
@@ -293,13 +293,24 @@ fn Game.is_at(self, thing: ThingId, spots: [Spot]) -> Bool {
 
 fn Game.where_is(self, thing: ThingId) -> Text { names.where_is(@story, thing, @evening) }
 
+// What to say when the words fit nothing: the denial, unless that would mislead.
+fn Game.not_found(self, words: Words, denial: Str) -> Advice {
+  if journal.awaited_gift(@story, words) is some(origin) {
+    return Advice {
+      text: "{origin.guest.title} is still outside, with the {origin.form.noun}. Type “answer”.",
+    }
+  }
+
+  Advice { text: denial }
+}
+
 // The one object that the words mean, which has to be in one of these spots.
 fn Game.find(self, words: Words, spots: [Spot]) -> ThingId {
   named = names.matches(@story, words, @evening)
   if named.is_empty() {
     name = words.join(" ")
     tip = if journal.subjects(@story, words).is_empty() { "" } else { " Try “how {name}”." }
-    fail Advice { text: "You have no {name} on {@evening.title}.{tip}" }
+    fail @not_found(words, "You have no {name} on {@evening.title}.{tip}")
   }
 
   @choose(named, spots)
@@ -356,9 +367,10 @@ fn Game.within_reach(self) -> List<Spot> { [:pockets, :room(@room)] }
 
 fn Game.choose_job(self, verb: Verb?, words: Words) -> Job {
   named = crafting.jobs_named(@story, verb, words)
-  first = named.first() else fail Advice {
-    text: "You can't see how to {verb?.name else "make"} that with what's in the house.",
-  }
+  first = named.first() else fail @not_found(
+    words,
+    "You can't see how to {verb?.name else "make"} that with what's in the house.",
+  )
 
   jobs = named.filter(job => job.is_next(@story, @evening))
   if jobs.is_empty() {

@@ -1,19 +1,32 @@
 // What the player can look up about an object: what it could become, and what it has been.
 import ./forms { Form }
 import ./house { Evening }
+import ./memory { Memory }
 import ./names { capitalized, is_or_are, it_or_them, with_article }
 import ./prose
 import ./story { Story }
 import ./week { ThingId }
 
-// The objects that are, were or could become what the words name.
+// Whether the object is, was or could become what the words name.
+fn answers_to(story: Story, words: [Text], thing: ThingId) -> Bool {
+  first = story.week.things[thing].stages[0].form
+  ([first] + first.descendants()).any(
+    form => names.would_name(story, words, thing, names.nouns_of(form))
+  )
+}
+
+// The objects that the player can look up by these words.
 pub fn subjects(story: Story, words: [Text]) -> List<ThingId> {
-  story.week.ids().filter(thing => {
-    first = story.week.things[thing].stages[0].form
-    ([first] + first.descendants()).any(
-      form => names.could_mean(story, words, thing, names.nouns_of(form))
-    )
-  })
+  story.week.ids().filter(thing => story.has_appeared(thing) and answers_to(story, words, thing))
+}
+
+// The origin of the gift that the words name, if a guest has spoken of it and it's still outside.
+pub fn awaited_gift(story: Story, words: [Text]) -> Memory? {
+  heard = story.heard()
+  mention = try heard.first_where(
+    memory => not story.has_appeared(memory.thing) and answers_to(story, words, memory.thing)
+  )
+  story.origin_of(mention.thing)
 }
 
 // Where the object is, and a line for each recipe that's still open to it.

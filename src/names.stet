@@ -75,9 +75,14 @@ pub fn nouns_of(form: Form) -> Text { "{form.noun} {form.unripe_noun}" }
 // Whether each of the words is in the phrase.
 fn fits(words: [Text], phrase: Str) -> Bool { words.all(word => phrase.words().has(word)) }
 
-// Whether the words could mean this object, if it were called by any of these nouns.
+// Whether the words would name this object, if it were called by any of these nouns.
+pub fn would_name(story: Story, words: [Text], thing: ThingId, nouns: Str) -> Bool {
+  fits(words, "{qualifiers(story, thing)} {nouns}")
+}
+
+// The same, but never for a gift that's still outside.
 pub fn could_mean(story: Story, words: [Text], thing: ThingId, nouns: Str) -> Bool {
-  story.has_appeared(thing) and fits(words, "{qualifiers(story, thing)} {nouns}")
+  story.has_appeared(thing) and would_name(story, words, thing, nouns)
 }
 
 // The objects that the words could mean, as they are on this evening.
