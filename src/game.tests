@@ -252,6 +252,13 @@ test "the fire can be looked at, though its name is a verb too" {
     == "The wool is in the parlour.\n• knit scarf with needles\n• knit mittens with needles"
 }
 
+test "a word too many isn't answered as if the thing weren't there" {
+  expect answer_to(each("how can I knit a scarf", "knit a scarf for Priya"), party: 7)
+    == "Do you mean the scarf? Name just one thing, with no other words."
+  expect answer_to(each("take wool from parlour", "use wool on needles"), party: 7)
+    == "Do you mean the wool? Name just one thing, with no other words."
+}
+
 test "a hint gives the next goal, and the next command toward it" {
   expect answer_to("answer, hint") == "On Saturday you could “knit scarf”. First, “study”."
   expect answer_to("answer, study, hint") == "Try “knit scarf”."
