@@ -250,6 +250,32 @@ test "whatever a guest mentions can be asked about, in whatever order the guests
   }
 }
 
+test "a stray word beside a thing's name gets a question about that thing, and changes nothing" (
+  seed: Seed,
+  luck: u32,
+  moves: u8,
+) {
+  var game = prepare(seed).game, rng = random.new(luck)
+  for _ in 0..moves % 64 { game.enter(meddle(game, edit rng)) }
+
+  strays = ["quickly", "for me", "can we", "on Monday", "and so on"]
+  for thing in game.story.week.ids().filter(id => game.story.has_appeared(id)) {
+    first = game.story.week.things[thing].stages[0].form
+    for form in [first] + first.descendants() {
+      stray = strays[rng.below(strays.size)]
+      name = if rng.chance(0.5) { "{form.noun} {stray}" } else { "{stray} {form.noun}" }
+      noun = form.noun.words().last() else panic("every form has a noun")
+      for verb in ["how", "history", "take", "drop", "give Ada", "make", "eat"] {
+        check_only_says(
+          game,
+          "{verb} {name}",
+          "Do you mean the {noun}? Name just one thing, with no other words.",
+        )
+      }
+    }
+  }
+}
+
 test "no typed line upsets the game" (seed: Seed, verb: u8, rest: Text) {
   verbs = ["", "take", "drop", "give ada", "make", "knit", "examine", "history", "go"]
   var game = prepare(seed).game
