@@ -45,7 +45,8 @@
 - Dropping “all” or “everything” puts down each thing in your pockets in the screen's order, as if
   you had typed a command for each. Things are given one at a time.
 - “What do you want to look into?” is only for a command that names nothing, as “examine” and “how do
-  I knit” do. Scenery, such as the fire, “plays no part in your week”.
+  I knit” do. Scenery, such as the fire, “plays no part in your week”. A thing's name among words
+  that don't fit it gets “Do you mean the wool?”, and nothing is done.
 - A guest who comes in early may mention a gift that's still outside. Naming it gets “Felix is still
   outside, with the teapot”.
 - A party's number is from 0 to 4,294,967,295. Nothing is saved.

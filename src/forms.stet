@@ -139,10 +139,13 @@ pub table recipe_for(form: Form) -> Recipe? {
 // The recipe for a form that's known to have been made from something.
 pub fn Form.recipe(self) -> Recipe { recipe_for(self) else panic("{@noun} can't be made") }
 
+// The noun's last word: "vase" for the mended vase.
+pub fn Form.short_noun(self) -> Text { @noun.words().last() else panic("every form has a noun") }
+
 // What follows the recipe's verb: "scarf" in "knit the scarf", and "vase" in "mend the vase".
 pub fn Form.object_noun(self) -> Text {
   named = if @recipe().verb.is_craft { self } else { @recipe().source }
-  named.noun.words().last() else panic("every form has a noun")
+  named.short_noun()
 }
 
 pub fn Form.source(self) -> Form? { recipe_for(self)?.source }

@@ -301,6 +301,11 @@ fn Game.not_found(self, words: Words, denial: Str) -> Advice {
     }
   }
 
+  is_a_name = not journal.subjects(@story, words).is_empty()
+  if not is_a_name and journal.noun_among(@story, words) is some(noun) {
+    return Advice { text: "Do you mean the {noun}? Name just one thing, with no other words." }
+  }
+
   Advice { text: denial }
 }
 

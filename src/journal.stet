@@ -20,6 +20,16 @@ pub fn subjects(story: Story, words: [Text]) -> List<ThingId> {
   story.week.ids().filter(thing => story.has_appeared(thing) and answers_to(story, words, thing))
 }
 
+// The first of the week's things to be named somewhere among these words.
+pub fn noun_among(story: Story, words: [Text]) -> Text? {
+  nouns = words.filter(word => {
+    Form.all.any(form => form.short_noun() == word) and not subjects(story, [word]).is_empty()
+  })
+
+  // Two nouns can be one name, as in "ginger beer".
+  if subjects(story, nouns).is_empty() { nouns.first() } else { nouns.last() }
+}
+
 // The origin of the gift that the words name, if a guest has spoken of it and it's still outside.
 pub fn awaited_gift(story: Story, words: [Text]) -> Memory? {
   heard = story.heard()
