@@ -131,6 +131,13 @@ test "a recipe needs its material and its tool within reach" {
   expect answer_to("bake cake") == "You can't see how to bake that with what's in the house."
 }
 
+test "“all you have” leaves out what you've given away, and takes in a gift" {
+  expect answer_to("knit scarf, monday, give scarf to Priya, knit mittens", party: 7)
+    == "You need the wool for that. The scarf is with Priya."
+  expect answer_to("answer, answer, mend teapot", party: 1)
+    == "You need the broken teapot for that, and all you have is the clay and Felix's teapot."
+}
+
 test "you're asked what to make if there's a choice" {
   expect answer_to("answer, study, knit wool") == "Into what: the scarf or the mittens?"
 }
