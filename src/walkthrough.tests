@@ -250,6 +250,30 @@ test "whatever a guest mentions can be asked about, in whatever order the guests
   }
 }
 
+// The names of what's yours this evening, among the known things that began as this form's makings.
+fn makings_in_hand(game: Game, form: Form) -> List<Text> {
+  story = game.story
+  story.week.ids()
+    .filter(thing => {
+      life = story.week.things[thing]
+      story.has_appeared(thing)
+        and life.spot_on(game.evening) is not none
+        and form.recipe().source.lineage().has(life.stages[0].form)
+    })
+    .map(thing => names.name_on(story, thing, game.evening))
+}
+
+test "“all you have” is just what you have toward the recipe" (seed: Seed, luck: u32, moves: u8) {
+  var game = prepare(seed).game, rng = random.new(luck)
+  for _ in 0..moves { game.enter(meddle(game, edit rng)) }
+
+  for form in Form.all.filter(each => each.source() is not none) {
+    reply = replies(game, ["{form.recipe().verb.name} {form.object_noun()}"]).1[0].text
+    listed = reply.cut_text("all you have is ").1 else continue
+    expect listed == "{names.series(makings_in_hand(game, form))}."
+  }
+}
+
 test "a stray word beside a thing's name gets a question about that thing, and changes nothing" (
   seed: Seed,
   luck: u32,
