@@ -383,15 +383,24 @@ fn Game.choose_job(self, verb: Verb?, words: Words) -> Job {
       fail Advice { text: "You've done that already." }
     }
 
-    fail Advice {
-      text: "You need the {first.form.recipe().source.noun} for that, and all you have is {@name(first.thing)}.",
-    }
+    fail @lacking(first.form.recipe().source, Set.of(named.map(job => job.thing)).keys())
   }
 
   thing = @choose(Set.of(jobs.map(job => job.thing)).keys(), @within_reach())
   options = jobs.filter(job => job.thing == thing)
   if options is [job] { return job }
   fail Advice { text: "Into what: {series(options.map(job => "the {job.form.noun}"), "or")}?" }
+}
+
+// What to say when none of these objects is in the form that a recipe needs.
+fn Game.lacking(self, source: Form, things: [ThingId]) -> Advice {
+  need = "You need the {source.noun} for that"
+  yours = things.filter(thing => @story.week.things[thing].stage_on(@evening).owner is none)
+  if yours.is_empty() {
+    return Advice { text: "{need}. {things.map(thing => @where_is(thing)).join(" ")}" }
+  }
+
+  Advice { text: "{need}, and all you have is {series(yours.map(thing => @name(thing)))}." }
 }
 
 fn Game.make(edit self, job: Job) {
