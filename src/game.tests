@@ -85,6 +85,11 @@ test "bulbs are given their time in the plural" {
     == "You tuck the bulbs into the flower bed. They start at once. Give them two evenings."
 }
 
+test "the hall's hook isn't called bare once the portrait hangs on it" {
+  hall = answer_to("study, monday, paint portrait, friday, hang portrait, look", party: 7)
+  expect hall.contains("the hanging portrait") and not hall.contains("bare")
+}
+
 test "a gift isn't in the house until its bringer is" {
   expect answer_to("drop needles") == "You have no needles on Saturday. Try “how needles”."
 }
