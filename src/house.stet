@@ -12,7 +12,7 @@ pub table Evening | title: Str  | weather: Str {
 pub fn Evening.number(self) -> Size { Int(self) }
 
 pub table Room | description: Str {
-  hall         | "Coats, a stone floor, and one bare picture hook."
+  hall         | "Coats, a stone floor, and a single picture hook."
   parlour      | "Bunting, a small fire, and the good armchair."
   kitchen      | "The oven is warm, and every cup is dirty."
   study        | "More of a workshop, really. The bench is scarred with hobbies."
