@@ -264,6 +264,15 @@ test "the fire can be looked at, though its name is a verb too" {
     == "The wool is in the parlour.\n• knit scarf with needles\n• knit mittens with needles"
 }
 
+test "no scenery is taken for one of the week's things" (seed: u32) {
+  for scenery in [
+    "stone floor", "picture hook", "small fire", "good armchair", "pear tree", "flower bed",
+    "home-made kiln",
+  ] {
+    expect answer_to("examine {scenery}", party: seed) == "That plays no part in your week."
+  }
+}
+
 test "a word too many isn't answered as if the thing weren't there" {
   expect answer_to(each("how can I knit a scarf", "knit a scarf for Priya"), party: 7)
     == "Do you mean the scarf? Name just one thing, with no other words."
