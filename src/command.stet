@@ -48,6 +48,7 @@ table usual_word(word: Str) -> Str? {
 pub fn words_of(line: Str) -> List<Text> {
   line.lower_ascii()
     .replace("’", "'")
+    .replace("picture hook", "hook")  // It's scenery, though "picture" alone is the portrait.
     .words()
     .map(word => Text(word.trim_chars(ascii_set(".,!?;\""))))
     .map(word => Text(usual_word(word) else word))
