@@ -8,15 +8,23 @@
   that leaves no way for the memories to come true. So there's no unhappy ending, and no undo.
 - **"Typed" or "single keys"?** Both. Keys are read one at a time into a command line, and a few
   act at once.
+- **Should moving a thing on an earlier evening undo moving it on a later one?** We say no. Take the
+  wool on Friday, then leave it in the garden on Saturday, and on Friday it's still in your pockets,
+  as if you had fetched it from there. The alternative is that it stays in the garden all week.
+- **Can a gift stand in as a tool before it has arrived?** We say yes, since it has been in your
+  pockets since Saturday once you answer the door. Knit on Wednesday, give your needles to Hugo on
+  Monday, and the scarf was knitted with a gift that you haven't seen yet. The alternative is that
+  Hugo lets himself in first.
 
 ## Rules that must always hold
 1. Every party can be finished, by the commands that it was built from.
 2. Nothing I'm allowed to do leaves me stuck.
 3. If I contradict a memory, I'm refused, the memory is quoted, and no object changes. A memory that
-   has come true stays true.
+   has come true stays true. (A guest who comes in to object still brings their gift.)
 4. Each object has one continuous history. It's made from what it was before, and nothing happens to
    it once I've given it away.
-5. What I change on one evening carries forward to the later ones, and never back.
+5. What I change on one evening carries forward to the later ones, and never back. Nothing is made
+   with a tool that wasn't in the house at that moment.
 6. The story ends happily when every gift has an origin and every memory has come true, and not
    before. A gift can't be its own origin.
 7. The reason given with a refusal is true of what I tried and of the memory that's quoted.
@@ -28,7 +36,8 @@
 - An action happens after everything else that you've done on that evening.
 - Your pockets carry forward like any room. Only a guest can carry something back.
 - Making something or giving it away is a memory of your own, which an earlier evening can't undo.
-  Picking things up and putting them down isn't, and gives way to what you do on an earlier evening.
+  Picking a thing up or putting it down isn't, and is forgotten if you make something of it or give
+  it away on an earlier evening.
 - A thing that dries, rises, sets or grows can't be used or given for one or two evenings.
 - Tools and materials have to be in your pockets or in the room. You then walk by yourself to where
   the work is done, or to the guest.
