@@ -25,6 +25,12 @@ pub fn Stage.is_before(self, other: Stage) -> Bool {
   @since.number() < other.since.number() or (@since == other.since and @turn < other.turn)
 }
 
+// The claims about tools share `is_before` with the code, so this says that it's an order of time.
+pub proof fn time_runs_one_way(one: Stage, other: Stage) {
+  claim not (one.is_before(other) and other.is_before(one))
+  claim if one.since.number() < other.since.number() { one.is_before(other) }
+}
+
 pub fn Stage.deed(self) -> Deed {
   if @owner is some(guest) { :give(guest) } else { :make(@form) }
 }
