@@ -1,26 +1,17 @@
 # Notes
 
 ## Open questions about the spec
-- **When is a memory "established"?** We take it to be once a guest has said it, or once you have
-  lived it yourself. If an action would contradict a guest who is still on the doorstep, that guest
-  lets themselves in and says their piece, and then the action is refused.
-- **What "contradicts" a memory?** We take it to be an action that makes a true memory false, or
-  that leaves no way for the memories to come true. So there's no unhappy ending, and no undo.
-- **"Typed" or "single keys"?** Both. Keys are read one at a time into a command line, and a few
-  act at once.
-- **Should moving a thing on an earlier evening undo moving it on a later one?** We say no. Take the
-  wool on Friday, then leave it in the garden on Saturday, and on Friday it's still in your pockets,
-  as if you had fetched it from there. The alternative is that it stays in the garden all week.
-- **Can a gift stand in as a tool before it has arrived?** We say yes, since it has been in your
-  pockets since Saturday once you answer the door. Knit on Wednesday, give your needles to Hugo on
-  Monday, and the scarf was knitted with a gift that you haven't seen yet. The alternative is that
-  Hugo lets himself in first.
+- **Is a “take all” that's refused for two things one slip, or two?** We say one, since it's one
+  command.
+- **Does a memory that has come true count as a clue?** We say no: only what the guests have said
+  settles a memory. So a ticked memory can still send a hint to the door, or bring guests in when
+  it's quoted. The alternative lets fewer guests in.
 
 ## Rules that must always hold
 1. Every party can be finished, by the commands that it was built from.
 2. Nothing I'm allowed to do leaves me stuck.
 3. If I contradict a memory, I'm refused, the memory is quoted, and no object changes. A memory that
-   has come true stays true. (A guest who comes in to object still brings their gift.)
+   has come true stays true. (A guest who comes in at a refusal still brings their gift.)
 4. Each object has one continuous history. It's made from what it was before, and nothing happens to
    it once I've given it away.
 5. What I change on one evening carries forward to the later ones, and never back. Nothing is made
@@ -29,8 +20,25 @@
    before. A gift can't be its own origin.
 7. The reason given with a refusal is true of what I tried and of the memory that's quoted.
 8. “Is” and “are”, and “it” and “them”, agree with every thing's name, whether it's mine or a gift.
+9. Every clue is true, and in every hazy party the clues together give each memory exactly one
+   evening.
+10. No guest's memory refuses me over an evening that I couldn't work out from what has been said by
+    then.
+11. The game never gives away the evening of a memory with clues before it comes true, by stating it
+    or by ordering anything by it. Hints, the usual reasons for a refusal, and who is in the house on
+    an evening are fair evidence.
 
 ## Other rules
+- A memory is established once a guest has said it, or once you have lived it yourself. If an action
+  would contradict a guest who is still on the doorstep, that guest lets themselves in and says their
+  piece, and then the action is refused.
+- An action contradicts a memory if it makes a true memory false, or leaves no way for the memories
+  to come true. So there's no unhappy ending, and no undo.
+- Keys are read one at a time into a command line, and a few act at once.
+- Moving a thing on an earlier evening doesn't undo moving it on a later one. Take the wool on
+  Friday, then leave it in the garden on Saturday, and on Friday it's still in your pockets.
+- A gift can stand in as a tool before it has arrived, since it has been in your pockets since
+  Saturday once you answer the door.
 - A party has five guests and two gifts, one of which is a tool. You choose when to answer the door,
   and doing so from a later evening takes you back to the party.
 - An action happens after everything else that you've done on that evening.
@@ -56,6 +64,26 @@
 - “What do you want to look into?” is only for a command that names nothing, as “examine” and “how do
   I knit” do. Scenery, such as the fire, “plays no part in your week”. A thing's name among words
   that don't fit it gets “Do you mean the wool?”, and nothing is done.
-- A guest who comes in early may mention a gift that's still outside. Naming it gets “Felix is still
-  outside, with the teapot”.
+- A guest who comes in early, or a clue, may mention a gift that's still outside. Naming it gets
+  “Felix is still outside, with the teapot”.
 - A party's number is from 0 to 4,294,967,295. Nothing is saved.
+
+In a hazy party:
+- The house, guests, memories, solution and accepted actions are those of the plain party with that
+  number, which also fixes the clues.
+- Only the scarf's memory names its evening. Every other gives one or two clues, in the same words at
+  each telling, even once it's true. A clue says that it was the same evening as another memory's
+  event, an earlier one or a later one, or that it wasn't a certain evening.
+- The clues need no knowledge of recipes, and none is spare. At least half compare two events. At
+  least two memories have an evening that no single clue would settle, even if every other evening
+  were known.
+- A memory is settled when the clues heard so far leave it one evening. When a refusal quotes guests,
+  even for a gift that would be its own origin, those quoted come in first. Then waiting guests let
+  themselves in, in their usual order, until every quoted memory is settled, and no further.
+- While any memory that's been heard is unsettled, a hint sends you to the door.
+- Memories are numbered from 1 in the order heard, and are listed in that order in `memories`, `ask`,
+  `history` and each part of the pane. At 80 by 24, every line of the pane can be read.
+- A guess changes only the pane, and gets the same reply whether it's right or wrong. It can't be
+  Saturday, or be for a number not yet heard, the scarf or a memory that's true.
+- A slip is a command that's refused with a guest's memory quoted. One that only quotes your own
+  isn't. A hint is any use of `hint`.
