@@ -24,7 +24,7 @@ pub type Game {
 }
   // A memory is announced only when it's been heard and has come true. The end is told once, with
   // the last of them.
-  claim every memory in @announced { @story.memories.has(memory) and @story.is_settled(memory) }
+  claim every memory in @announced { @story.memories.has(memory) and @story.is_fulfilled(memory) }
   claim @transcript.count_of(the_end) == if covers(@announced, @story.memories) { 1 } else { 0 }
   claim every method { @story.follows_from(old @story) }
   claim every method { (old @transcript).is_prefix_of(@transcript) }
@@ -113,23 +113,23 @@ fn Game.report_progress(edit self) {
   claim covers(@announced, @story.memories)
     == (@story.is_happy() and not @story.memories.is_empty())
 
-  settled =
-    @story.heard().filter(memory => @story.is_settled(memory) and not @announced.has(memory))
-  if settled.is_empty() { return }
-  @announced.extend(settled)
-  prove every memory in @story.memories { @announced.has(memory) == @story.is_settled(memory) }
-  @transcript.append(progress_report(@story, settled))
+  fulfilled =
+    @story.heard().filter(memory => @story.is_fulfilled(memory) and not @announced.has(memory))
+  if fulfilled.is_empty() { return }
+  @announced.extend(fulfilled)
+  prove every memory in @story.memories { @announced.has(memory) == @story.is_fulfilled(memory) }
+  @transcript.append(progress_report(@story, fulfilled))
 }
 
-// What's said when these memories have just been settled.
-fn progress_report(story: Story, settled: [Memory]) -> List<Passage> {
+// What's said when these memories have just been fulfilled.
+fn progress_report(story: Story, fulfilled: [Memory]) -> List<Passage> {
   claim result.count_of(the_end) == if story.is_happy() { 1 } else { 0 }
   claim result.count(passage => passage.voice == :refusal) == 0
 
-  var report = settled.map(memory => good_news(memory))
+  var report = fulfilled.map(memory => good_news(memory))
   if story.is_happy() {
     report.extend([Passage { voice: :narrator, text: prose.ending(story) }, the_end])
-  } else if story.heard().all(memory => story.is_settled(memory)) {
+  } else if story.heard().all(memory => story.is_fulfilled(memory)) {
     report.push(Passage {
       voice: :aside,
       text: "Back at the party, the doorbell is ringing. Type “answer”.",

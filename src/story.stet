@@ -71,7 +71,7 @@ pub fn Story.has_appeared(self, thing: ThingId) -> Bool {
 }
 
 // Whether the memory has been heard, and has come true.
-pub fn Story.is_settled(self, memory: Memory) -> Bool {
+pub fn Story.is_fulfilled(self, memory: Memory) -> Bool {
   @arrived.has(memory.guest) and memory.is_true(@week)
 }
 
@@ -88,7 +88,7 @@ pub fn Story.is_happy(self) -> Bool {
     }
   }
 
-  @memories.all(memory => @is_settled(memory))
+  @memories.all(memory => @is_fulfilled(memory))
 }
 
 pub type Outcome =

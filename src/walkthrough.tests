@@ -76,12 +76,12 @@ fn check_command(before: Game, after: Game) {
       or after.story.heard().any(memory => prose.quote(after.story, memory) == quote)
   }
 
-  settled = after.story.memories.filter(
-    memory => after.story.is_settled(memory) and not before.story.is_settled(memory)
+  fulfilled = after.story.memories.filter(
+    memory => after.story.is_fulfilled(memory) and not before.story.is_fulfilled(memory)
   )
   ticks = said.filter(passage => passage.voice == :success and passage.text.starts_with("✓ "))
   expect ticks.map(tick => Text(tick.text.cut('\'').0))
-    == settled.map(memory => "✓ {memory.guest.title}")
+    == fulfilled.map(memory => "✓ {memory.guest.title}")
 
   expect said.any(passage => passage.text.starts_with("The End."))
     == (after.story.is_happy() and not before.story.is_happy())
