@@ -32,8 +32,8 @@ pub fn noun_among(story: Story, words: [Text]) -> Text? {
 
 // The origin of the gift that the words name, if a guest has spoken of it and it's still outside.
 pub fn awaited_gift(story: Story, words: [Text]) -> Memory? {
-  heard = story.heard()
-  mention = try heard.first_where(
+  mentioned = story.mentioned()
+  mention = try mentioned.first_where(
     memory => not story.has_appeared(memory.thing) and answers_to(story, words, memory.thing)
   )
   story.origin_of(mention.thing)

@@ -1,7 +1,8 @@
 // What the guests say, and how their memories are put as obligations.
+import ./clues { Clue }
 import ./forms { Form }
 import ./history { Stage }
-import ./house { Evening }
+import ./house { Evening, Guest }
 import ./memory { Memory }
 import ./names { capitalized, it_or_them, with_article }
 import ./story { Story }
@@ -66,17 +67,52 @@ pub fn no_tool(tool: Form, evening: Evening) -> Text {
 pub fn quote(story: Story, memory: Memory) -> Text {
   name = with_article(story, memory.thing, memory.form.noun)
   it = it_or_them(memory.form)
-  day = memory.evening.title
-  words = match memory.fact {
-    :received if memory.form.kind == :tool =>
-      "Thanks for lending me {name} on {day}. I'll try to have {it} back by last week."
-    :received => "Thank you for {name}! You gave {it} to me on {day}. {remark(memory.form)}"
-    :brought(_) => "I've brought you {name}. You made {it} yourself, and handed {it} to me on {day} so that I'd have something to bring."
-    :watched => "I was there on {day} when you {memory.form.recipe().verb.past} {object_of(story, memory.thing, memory.form)}. {remark(memory.form)}"
-    :found(room) => "On {day} I came across {name} in the {room.name}. {remark(memory.form)}"
+  day = if story.named_evening(memory) is some(evening) {
+    "on {evening.title}"
+  } else {
+    "one evening"
   }
 
-  "{memory.guest.title}: “{words}”"
+  words = match memory.fact {
+    :received if memory.form.kind == :tool =>
+      "Thanks for lending me {name} {day}. I'll try to have {it} back by last week."
+    :received => "Thank you for {name}! You gave {it} to me {day}. {remark(memory.form)}"
+    :brought(_) => "I've brought you {name}. You made {it} yourself, and handed {it} to me {day} so that I'd have something to bring."
+    :watched => "I was there {day} when you {memory.form.recipe().verb.past} {object_of(story, memory.thing, memory.form)}. {remark(memory.form)}"
+    :found(room) =>
+      "{capitalized(day)} I came across {name} in the {room.name}. {remark(memory.form)}"
+  }
+
+  told = story.clues_of(memory).map(clue => clue_sentence(story, clue, memory.guest))
+  "{memory.guest.title}: “{([words] + told).join(" ")}”"
+}
+
+fn clue_sentence(story: Story, clue: Clue, speaker: Guest) -> Text {
+  match clue.says {
+    :same_as(other) => "It was the same evening that {event(story, other, speaker)}."
+    :earlier_than(other) => "It was an earlier evening than when {event(story, other, speaker)}."
+    :later_than(other) => "It was a later evening than when {event(story, other, speaker)}."
+    :not_on(evening) => "It wasn't {evening.title}."
+  }
+}
+
+// What happened in the memory at this position, for a player who may not have met its guest.
+fn event(story: Story, at: Size, speaker: Guest) -> Text {
+  memory = story.memories[at]
+  name = with_article(story, memory.thing, memory.form.noun)
+  (they, them) = if memory.guest == speaker {
+    ("I", "me")
+  } else {
+    (memory.guest.title, memory.guest.title)
+  }
+
+  match memory.fact {
+    :received if memory.form.kind == :tool => "you lent {name} to {them}"
+    :received => "you gave {name} to {them}"
+    :brought(_) => "you gave the new {memory.form.noun} to {them}"
+    :watched => "{they} saw you {memory.form.recipe().verb.name} {object_of(story, memory.thing, memory.form)}"
+    :found(room) => "{they} came across {name} in the {room.name}"
+  }
 }
 
 // What has to be done, in few enough words for the side pane.

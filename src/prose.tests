@@ -1,4 +1,9 @@
-import ./samples { boat_sighting, needles_origin, sample_story, scarf_thanks, whittling }
+import ./deduction
+import ./party { Seed }
+import ./samples {
+  boat_sighting, hazy_story, needles_origin, sample_story, scarf_thanks, whittling,
+}
+import ./walkthrough
 
 test "a quote says who, what and when" {
   story = sample_story()
@@ -18,4 +23,24 @@ test "each memory is put as something to do" {
     "Whittle the needles",
     "Leave the boat in the garden",
   ]
+}
+
+test "a hazy quote gives its clues in place of its evening" {
+  story = hazy_story()
+  expect story.memories.map(memory => quote(story, memory)) == [
+    quote(sample_story(), scarf_thanks),
+    "Otto: “I've brought you the needles. You made them yourself, and handed them to me one evening so that I'd have something to bring. It was a later evening than when I saw you whittle the needles.”",
+    "Otto: “I was there one evening when you whittled the needles. Not a drop of blood, hardly. It was the same evening that Jun came across the boat in the garden.”",
+    "Jun: “One evening I came across the boat in the garden. It looks almost seaworthy. It wasn't Monday.”",
+  ]
+}
+
+test "a player who reads a hazy party's quotes gets just its clues, and only one event fits each" (
+  seed: Seed,
+) {
+  story = walkthrough.prepare(seed, is_hazy: true).game.story
+  for at, memory in story.memories {
+    expect deduction.read_clues(story, at, quote(story, memory))
+      == story.clues.filter(clue => clue.about == at)
+  }
 }

@@ -1,4 +1,5 @@
 // Shorthand for building weeks in tests.
+import ./clues { Clue }
 import ./forms { Form }
 import ./house { Evening, Guest, Room }
 import ./memory { Fact, Memory }
@@ -47,4 +48,13 @@ pub fn sample_story() -> Story {
   for form in [Form.penknife, Form.paper] { _ = week.add(form, :room(:study)) }
   Story.new(week, [scarf_thanks, needles_origin, whittling, boat_sighting])
     else panic("the sample can be finished")
+}
+
+// The same, with clues. Otto's can't be worked out until Jun has spoken.
+pub fn hazy_story() -> Story {
+  Story.new(sample_story().week, sample_story().memories, [
+    Clue { about: 1, says: :later_than(2) },
+    Clue { about: 2, says: :same_as(3) },
+    Clue { about: 3, says: :not_on(:monday) },
+  ]) else panic("the clues settle every evening")
 }

@@ -1,4 +1,5 @@
 // The rules of the game: which acts the memories allow, who has arrived, and when it's over.
+import ./clues { Clue }
 import ./forms { Form }
 import ./history { Spot }
 import ./house { Evening, Guest, Room }
@@ -10,6 +11,7 @@ pub type Story {
   pub readonly week: Week,
   // Every memory, heard or not. Guests come to the door in the order of their first memories.
   pub readonly memories: List<Memory>,
+  pub readonly clues: List<Clue>,  // A plain party has none.
   pub readonly arrived: List<Guest> = [],
 }
   // The player is never stuck.
@@ -34,15 +36,46 @@ pub proof fn there_is_a_way_to_finish(story: Story) {
   claim every memory in story.memories { memory.is_true(way.weeks[way.acts.size]) }
 }
 
-// Returns none if the memories can't all come true.
-pub fn Story.new(take week: Week, take memories: List<Memory>) -> Story? {
-  claim (result is not none) == planner.can_come_true(week, memories)
+pub fn evenings_of(memories: [Memory]) -> List<Evening> { memories.map(memory => memory.evening) }
+
+// Returns none if the memories can't all come true, or if there are clues and they don't lead
+// to their evenings.
+pub fn Story.new(
+  take week: Week,
+  take memories: List<Memory>,
+  take told: List<Clue> = [],
+) -> Story? {
+  claim (result is not none)
+    == (planner.can_come_true(week, memories)
+      and (told.is_empty() or clues.solve(evenings_of(memories), told)))
 
   if not planner.can_come_true(week, memories) { return none }
-  Story { week, memories }
+  if not told.is_empty() and not clues.solve(evenings_of(memories), told) { return none }
+  Story { week, memories, clues: told }
+}
+
+pub fn Story.is_hazy(self) -> Bool { not @clues.is_empty() }
+
+// What the guest says in place of the memory's evening.
+pub fn Story.clues_of(self, memory: Memory) -> List<Clue> {
+  @clues.filter(clue => @memories[clue.about] == memory)
+}
+
+// The memory's evening, if its guest names it.
+pub fn Story.named_evening(self, memory: Memory) -> Evening? {
+  if @clues_of(memory).is_empty() { memory.evening } else { none }
 }
 
 pub fn Story.heard(self) -> List<Memory> { @memories.filter(memory => @arrived.has(memory.guest)) }
+
+fn Story.heard_clues(self) -> List<Clue> {
+  @clues.filter(clue => @arrived.has(@memories[clue.about].guest))
+}
+
+// The memories whose events have been spoken of, by their own guests or in a clue.
+pub fn Story.mentioned(self) -> List<Memory> {
+  @heard() + @heard_clues().filter_map(clue => clue.other()).map(at => @memories[at])
+}
 
 fn Story.unheard(self) -> List<Memory> {
   @memories.filter(memory => not @arrived.has(memory.guest))

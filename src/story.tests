@@ -2,8 +2,8 @@ import random
 import ./party { Seed }
 import ./search
 import ./samples {
-  boat_sighting, gift_needles, give, leave, make, needles_origin, paper, sample_story, scarf_thanks,
-  sticks, week_of, whittling, wool,
+  boat_sighting, gift_needles, give, hazy_story, leave, make, needles_origin, paper, sample_story,
+  scarf_thanks, sticks, week_of, whittling, wool,
 }
 
 fn story_after(guests: Int, acts: [Act]) -> Story {
@@ -65,6 +65,12 @@ test "a gift can't be handed back as its own origin" {
 
 test "a story that can't be finished isn't started" {
   expect Story.new(week_of([:wool]), [scarf_thanks]) is none
+}
+
+test "nor is one whose clues are false, or leave an evening open" {
+  Story { week, memories, clues: told, .. } = hazy_story()
+  untrue = Clue { about: 3, says: :same_as(0) }
+  expect Story.new(week, memories, each(copy told[..2], told + [untrue])) is none
 }
 
 // An act on any object and evening. Half of the gifts and moves are what some memory asks for.

@@ -1,8 +1,9 @@
 // Turns a party's rehearsal into typed commands, and plays them through before anyone else does.
 import ./game { Game }
 import ./guide
+import ./haze
 import ./party { Party, Seed }
-import ./story { Story }
+import ./story { Story, evenings_of }
 
 // A game that hasn't been played yet, and commands that complete it.
 pub data Walkthrough { game: Game, commands: List<Text> }
@@ -13,11 +14,13 @@ pub fn completes(start: Game, commands: [Text]) -> Bool {
   game.story.is_happy()
 }
 
-pub fn prepare(seed: Seed) -> Walkthrough {
+pub fn prepare(seed: Seed, is_hazy: Bool = false) -> Walkthrough {
   claim completes(result.game, result.commands)
 
   rehearsed = party.generate(seed)
-  story = Story.new(rehearsed.week, rehearsed.memories) else panic("party {seed} has no plan")
+  clues = if is_hazy { haze.clues_for(seed, evenings_of(rehearsed.memories)) } else { [] }
+  story =
+    Story.new(rehearsed.week, rehearsed.memories, clues) else panic("party {seed} has no plan")
   game = Game.new(story)
   commands = type_out(game, rehearsed)
   if not completes(game, commands) { panic("party {seed} isn't completed by its own commands") }

@@ -23,6 +23,14 @@ test "a party's own commands complete it, with nothing refused or misunderstood"
   )
 }
 
+test "a hazy party has the plain one's house, memories and solution" (seed: Seed) {
+  (plain, hazy) = (prepare(seed), prepare(seed, is_hazy: true))
+  expect hazy.game.story.is_hazy() and not plain.game.story.is_hazy()
+  expect hazy.game.story.week == plain.game.story.week
+  expect hazy.game.story.memories == plain.game.story.memories
+  expect hazy.commands == plain.commands
+}
+
 test "commands that stop short don't complete a party" {
   Walkthrough { game, commands } = prepare(1)
   expect not completes(game, commands[..commands.size - 1])
@@ -247,6 +255,16 @@ test "whatever a guest mentions can be asked about, in whatever order the guests
   while game.story.at_the_door() is not none {
     game.enter("answer")
     for memory in game.story.heard() { check_mentioned(game, memory) }
+  }
+}
+
+test "so can whatever a clue mentions" (seed: Seed) {
+  var game = prepare(seed, is_hazy: true).game
+  while game.story.at_the_door() is not none {
+    game.enter("answer")
+    for clue in game.story.heard().flat_map(memory => game.story.clues_of(memory)) {
+      if clue.other() is some(at) { check_mentioned(game, game.story.memories[at]) }
+    }
   }
 }
 
