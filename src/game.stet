@@ -175,7 +175,7 @@ fn Game.obey(edit self, order: Command) {
     }
     :history(words) => @tell_history(words)
     :look => @look()
-    :recall => @recall(@story.heard())
+    :recall => @recall(@story.listed())
     :ask(guest) => @ask(guest)
     :inventory => @say(:narrator, "You have {@list(:pockets) else "nothing in your pockets"}.")
     :hint => @say(:aside, @hint())
@@ -254,7 +254,8 @@ fn Game.room_of(self, guest: Guest) -> Room {
 fn Game.recall(edit self, take memories: List<Memory>) {
   for memory in memories {
     mark = if memory.is_true(@story.week) { "✓" } else { "○" }
-    @say(:guest, "{mark} {prose.quote(@story, memory)}")
+    number = if @story.number_of(memory) is some(heard_as) { "{heard_as}. " } else { "" }
+    @say(:guest, "{mark} {number}{prose.quote(@story, memory)}")
   }
 }
 

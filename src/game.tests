@@ -1,13 +1,15 @@
-import ./samples { remembers, sample_story, week_of }
+import ./clues
+import ./deduction
+import ./samples { hazy_story, remembers, sample_story, week_of }
 import ./walkthrough
 
 // The game after these commands, which are separated by commas. It's the sample party, unless one
 // is given by its number.
-fn played(commands: Str, party: u32? = none) -> Game {
+fn played(commands: Str, party: u32? = none, is_hazy: Bool = false) -> Game {
   var game = if party is some(seed) {
-    walkthrough.prepare(seed).game
+    walkthrough.prepare(seed, is_hazy).game
   } else {
-    Game.new(sample_story())
+    Game.new(if is_hazy { hazy_story() } else { sample_story() })
   }
 
   for line in commands.split(',') { game.enter(line) }
@@ -15,8 +17,8 @@ fn played(commands: Str, party: u32? = none) -> Game {
 }
 
 // What the last of the commands is answered with, a passage to a line.
-fn answer_to(commands: Str, party: u32? = none) -> Text {
-  transcript = played(commands, party).transcript
+fn answer_to(commands: Str, party: u32? = none, is_hazy: Bool = false) -> Text {
+  transcript = played(commands, party, is_hazy).transcript
   typed =
     transcript.find_last_where(passage => passage.voice == :typed) else panic("nothing was typed")
   transcript[typed + 1..].map(passage => passage.text).join("\n")
@@ -297,4 +299,54 @@ test "only the guests at the party remember the week" {
   expect answer_to("answer, ask Ada").starts_with("○ Ada: “Thank you for the scarf!")
   expect answer_to("mon, ask Ada").starts_with("This is Monday's Ada")
   expect answer_to("ask Jun") == "Jun isn't in the house on Saturday."
+}
+
+// The same, in hazy party 7.
+fn hazy_answer_to(commands: Str) -> Text { answer_to(commands, party: 7, is_hazy: true) }
+
+test "the clues in “memories” fit only the real evenings, and none can be left out" {
+  story = played(all_in, party: 7, is_hazy: true).story
+  lines = hazy_answer_to("{all_in}, memories").lines().map(line => Text(line))
+  expect lines[0].starts_with("○ 1. Priya: “Thank you for the scarf! You gave it to me on Monday.")
+  var said = List<clues.Clue>()
+  for at, line in lines {
+    expect line.starts_with("○ {at + 1}. {story.memories[at].guest.title}: “")
+    said.append(deduction.read_clues(story, at, line))
+  }
+
+  expect deduction.ways(:monday, 8, []).size == 2187
+  expect deduction.ways(:monday, 8, said)
+    == [[:monday, :friday, :monday, :friday, :monday, :monday, :friday, :monday]]
+  for at in 0..said.size {
+    expect deduction.ways(:monday, 8, said[..at] + said[at + 1..]).size > 1
+  }
+}
+
+test "memories are numbered in the order heard, and keep their numbers" {
+  noor_first = "study, paint portrait, {all_in}"
+  expect hazy_answer_to("{noor_first}, memories").lines().map(line => Text(line.cut(':').0)) == [
+    "○ 1. Priya", "○ 2. Noor", "○ 3. Noor", "○ 4. Mabel", "○ 5. Jun", "○ 6. Jun", "○ 7. Ada",
+    "○ 8. Ada",
+  ]
+  expect hazy_answer_to("{noor_first}, ask Mabel").starts_with("○ 4. Mabel: “I've brought you")
+}
+
+test "a hazy history lists what's to come by number, and gives only the scarf's evening" {
+  expect hazy_answer_to("{all_in}, history canvas").lines() == [
+    "Saturday: the canvas lay in the study.",
+    "○ Still to come: Hang the portrait.",
+    "○ Still to come: Paint the portrait.",
+  ]
+  expect hazy_answer_to("history scarf")
+    .ends_with("○ Still to come, on Monday: Give Priya the scarf.")
+}
+
+test "a plain party names its evenings, goes by them, and has no numbers" {
+  expect answer_to("answer", party: 7).contains("handed it to me on Friday")
+  expect answer_to("{all_in}, history canvas", party: 7)
+    .ends_with("on Monday: Paint the portrait.\n○ Still to come, on Friday: Hang the portrait.")
+  expect answer_to("study, paint portrait, answer, memories", party: 7)
+      .lines()
+      .map(line => Text(line.cut(':').0))
+    == ["○ Priya", "○ Mabel", "○ Noor", "○ Noor"]
 }

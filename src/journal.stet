@@ -85,11 +85,12 @@ pub fn life_story(story: Story, thing: ThingId) -> List<Text> {
     for event in events_on(story, thing, evening) { lines.push("{evening.title}: {event}.") }
   }
 
-  about_it = story.heard().filter(memory => memory.thing == thing)
-  for memory in about_it
-      .filter(each => not each.is_true(story.week))
-      .sorted_by(each => each.evening.number()) {
-    lines.push("○ Still to come, on {memory.evening.title}: {prose.obligation(story, memory)}.")
+  about_it = story.listed().filter(memory => memory.thing == thing)
+  var to_come = about_it.filter(memory => not memory.is_true(story.week))
+  if not story.is_hazy() { to_come.sort_by(memory => memory.evening.number()) }
+  for memory in to_come {
+    day = if story.named_evening(memory) is some(evening) { ", on {evening.title}" } else { "" }
+    lines.push("○ Still to come{day}: {prose.obligation(story, memory)}.")
   }
 
   for memory in about_it {

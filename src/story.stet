@@ -68,6 +68,18 @@ pub fn Story.named_evening(self, memory: Memory) -> Evening? {
 
 pub fn Story.heard(self) -> List<Memory> { @memories.filter(memory => @arrived.has(memory.guest)) }
 
+// What's been heard, as it's listed for the player. A hazy party goes by the order of hearing, so
+// that a memory keeps its number.
+pub fn Story.listed(self) -> List<Memory> {
+  if not @is_hazy() { return @heard() }
+  @arrived.flat_map(guest => @memories.filter(memory => memory.guest == guest))
+}
+
+// Only a hazy party numbers its memories, and only once they're heard.
+pub fn Story.number_of(self, memory: Memory) -> Int? {
+  if @is_hazy() { @listed().find(memory).map(at => at + 1) } else { none }
+}
+
 fn Story.heard_clues(self) -> List<Clue> {
   @clues.filter(clue => @arrived.has(@memories[clue.about].guest))
 }
