@@ -350,3 +350,43 @@ test "a plain party names its evenings, goes by them, and has no numbers" {
       .map(line => Text(line.cut(':').0))
     == ["○ Priya", "○ Mabel", "○ Noor", "○ Noor"]
 }
+
+test "before a hazy refusal, guests come in until the clues settle what it quotes" {
+  painting = "study, paint portrait"
+  game = played(painting, party: 7, is_hazy: true)
+  story = game.story
+  expect story.week == played("study", party: 7).story.week
+
+  // Noor's own clues are enough in this party.
+  expect story.arrived == [:priya, :noor]
+  expect hazy_answer_to(painting).ends_with(
+    "That isn't how it happened.\nNoor: “I was there one evening when you painted the portrait. The eyes follow you, one at a time. It wasn't Friday. It wasn't Wednesday.”"
+  )
+}
+
+test "those who are quoted come first, and the others follow in their usual order" {
+  // Ada's loan was on the evening of Jun's jam, so Mabel and Jun follow her. Noor isn't needed.
+  lending = "study, monday, paint portrait, give brush to Priya"
+  expect played(lending, party: 7, is_hazy: true).story.arrived == [:priya, :ada, :mabel, :jun]
+  lines = answer_to("study, whittle needles", is_hazy: true).lines()
+  expect lines[1].starts_with("Otto ducks in") and lines[lines.size - 4].starts_with("Jun slips in")
+  expect lines[lines.size - 2] == "That isn't how it happened."
+}
+
+test "the scarf is settled from the start, so nobody comes in for it" {
+  expect hazy_answer_to("knit mittens") == answer_to("knit mittens", party: 7)
+  expect played("knit mittens", party: 7, is_hazy: true).story.arrived == [:priya]
+}
+
+test "guests also come in to settle a gift that would be its own origin" {
+  circle = "answer, fri, give old needles to Otto"
+  expect answer_to(circle, is_hazy: true).contains("Jun slips in")
+  expect answer_to(circle, is_hazy: true).contains("would go round and round")
+  expect played(circle).story.arrived == [:ada, :otto]
+}
+
+test "a hint sends you to the door while any memory that you've heard is unsettled" {
+  expect answer_to("answer, study, hint", is_hazy: true) == "Someone is at the door. Type “answer”."
+  expect answer_to("answer, answer, study, hint", is_hazy: true) == "Try “knit scarf”."
+  expect hazy_answer_to("hint") == "Try “knit scarf”."
+}

@@ -58,10 +58,13 @@ fn spot_of(story: Story, thing: ThingId, evening: Evening) -> Spot {
 }
 
 // The next act toward the memories that have been heard, so that a hint gives nothing else away.
-// There's none if a guest who's still outside would object to it, and so has to be heard first.
+// There's none if a guest who's still outside would object to it, and so has to be heard first, or
+// if it could rest on an evening that the clues have yet to settle.
 pub fn next_act(story: Story) -> Act? {
   claim if result is some(act) { story.is_fair(act) }
+  claim every memory in story.heard() { story.is_settled(memory) or result is none }
 
+  if not story.heard().all(memory => story.is_settled(memory)) { return none }
   act = try planner.plan(story.week, story.heard()).acts.first()
   if story.would_accept(act) { act } else { none }
 }

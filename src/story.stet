@@ -84,6 +84,13 @@ fn Story.heard_clues(self) -> List<Clue> {
   @clues.filter(clue => @arrived.has(@memories[clue.about].guest))
 }
 
+// Whether the clues heard so far leave the memory one evening. In a plain party, it's simply told.
+pub fn Story.is_settled(self, memory: Memory) -> Bool {
+  if not @is_hazy() { return true }
+  at = @memories.find(memory) else return false
+  clues.settles(evenings_of(@memories), @heard_clues(), at)
+}
+
 // The memories whose events have been spoken of, by their own guests or in a clue.
 pub fn Story.mentioned(self) -> List<Memory> {
   @heard() + @heard_clues().filter_map(clue => clue.other()).map(at => @memories[at])
@@ -171,6 +178,15 @@ pub spec fn Story.is_contradicted(self, quoted: [Memory], next: Week) -> Bool {
     or not planner.can_come_true(next, quoted)
 }
 
+// The guests' memories that a refusal quotes.
+pub fn Outcome.quoted(self) -> List<Memory> {
+  match self {
+    :contradicts(memories) => memories
+    :circular(origin) => [origin]
+    :done | :impossible(_) => []
+  }
+}
+
 // The memory that the player is trying to satisfy by handing a gift back to its bringer.
 fn Story.circle_closed_by(self, act: Act) -> Memory? {
   claim result == if @passes_off_gift(act) { @origin_of(act.thing) } else { none }
@@ -204,7 +220,15 @@ pub fn Story.would_accept(self, act: Act) -> Bool {
   @circle_closed_by(act) is none and @contradicted_by(next).is_empty()
 }
 
-// Does the act if the memories allow it. A guest who objects comes in, if they're still outside.
+// Lets guests in, in their usual order, until the player could work out these memories' evenings.
+fn Story.settle(edit self, quoted: [Memory]) {
+  while not quoted.all(memory => @is_settled(memory)) {
+    @arrived.push(@at_the_door() else panic("all the clues together settle every memory"))
+  }
+}
+
+// Does the act if the memories allow it. A guest who objects comes in, if they're still outside,
+// and so do any whose clues it takes to see why.
 pub fn Story.attempt(edit self, act: Act) -> Outcome {
   claim if result == :done { @week == (old @week).after(act) } else { @week == old @week }
   claim (old @week).agrees_before(@week, act.evening)
@@ -225,10 +249,13 @@ pub fn Story.attempt(edit self, act: Act) -> Outcome {
 
   claim if result is :impossible(hitch) { (old @week).after(act) fails hitch }
 
-  // Only those who object come in early.
+  // In a plain party, only those who object come in early.
   claim every guest in @arrived[(old @arrived).size..] {
-    result is :contradicts(quoted) and quoted.any(memory => memory.guest == guest)
+    @is_hazy() or (result is :contradicts(quoted) and quoted.any(memory => memory.guest == guest))
   }
+
+  // The player could have worked out the evening of whatever is quoted.
+  claim every memory in result.quoted() { @is_settled(memory) }
 
   // A refusal always has something to quote, and the player has heard it.
   claim if result is :contradicts(quoted) {
@@ -237,7 +264,11 @@ pub fn Story.attempt(edit self, act: Act) -> Outcome {
   }
 
   next = @week.after(act) catch hitch { return :impossible(hitch) }
-  if @circle_closed_by(act) is some(origin) { return :circular(origin) }
+  if @circle_closed_by(act) is some(origin) {
+    @settle([origin])
+    return :circular(origin)
+  }
+
   quoted = @contradicted_by(next)
   if quoted.is_empty() {
     @week = next
@@ -245,6 +276,7 @@ pub fn Story.attempt(edit self, act: Act) -> Outcome {
   }
 
   for memory in quoted { @arrived.push_unique(memory.guest) }
+  @settle(quoted)
   :contradicts(quoted)
 }
 

@@ -1,7 +1,9 @@
 import random
+import ./clues
+import ./deduction
 import ./forms { Form }
 import ./history { Spot }
-import ./house { Evening, Room }
+import ./house { Evening, Guest, Room }
 import ./memory { Memory }
 import ./names
 import ./passage { Passage }
@@ -113,8 +115,9 @@ test "however a player meddles, the rules hold, and the hints then finish the st
   seed: Seed,
   luck: u32,
   moves: u8,
+  is_hazy: Bool,
 ) {
-  var game = prepare(seed).game, rng = random.new(luck)
+  var game = prepare(seed, is_hazy).game, rng = random.new(luck)
   for _ in 0..moves {
     before = copy game
     game.enter(meddle(game, edit rng))
@@ -164,6 +167,65 @@ test "whatever the story allows can be typed, and is then done" (seed: Seed, luc
 
     game.enter(guide.final_command(game.story, act))
     expect game.story.week.things[act.thing] == story.week.things[act.thing]
+  }
+}
+
+// Whether a player could work out these memories' evenings from the words of these guests.
+fn can_work_out(story: Story, speakers: [Guest], wanted: [Memory]) -> Bool {
+  var said = List<clues.Clue>()
+  for at, memory in story.memories {
+    if speakers.has(memory.guest) {
+      said.append(deduction.read_clues(story, at, prose.quote(story, memory)))
+    }
+  }
+
+  found = deduction.ways(story.memories[0].evening, story.memories.size, said)
+  wanted.all(memory => story.memories.find(memory) is some(at) and deduction.agree_on(found, at))
+}
+
+test "a hazy party judges an act as the plain one does, and lets in just the guests that it takes" (
+  seed: Seed,
+  luck: u32,
+) {
+  var plain = prepare(seed).game.story, hazy = prepare(seed, is_hazy: true).game.story
+  var rng = random.new(luck)
+  for _ in 0..rng.below(4) {
+    plain.answer_door()
+    hazy.answer_door()
+  }
+
+  for _ in 0..12 {
+    acts = acts_on_offer(plain, Evening.all[rng.below(Evening.all.size)])
+    act = acts[rng.below(acts.size)]
+    var judged = copy plain, tried = copy hazy
+    outcome = tried.attempt(act)
+    expect outcome == judged.attempt(act) and tried.week == judged.week
+    if outcome == :done {
+      expect tried.arrived == hazy.arrived
+      (plain, hazy) = (judged, tried)
+      continue
+    }
+
+    while not outcome.quoted().is_empty()
+        and not can_work_out(hazy, judged.arrived, outcome.quoted()) {
+      expect judged.at_the_door() is not none
+      judged.answer_door()
+    }
+
+    expect tried.arrived == judged.arrived
+  }
+}
+
+test "a hazy hint is the plain one, once the player could work out all that's been heard" (
+  seed: Seed,
+) {
+  var plain = prepare(seed).game, hazy = prepare(seed, is_hazy: true).game
+  while plain.story.at_the_door() is not none {
+    plain.enter("answer")
+    hazy.enter("answer")
+    is_clear = can_work_out(hazy.story, hazy.story.arrived, hazy.story.heard())
+    expect guide.hint(hazy.story, hazy.position())
+      == if is_clear { guide.hint(plain.story, plain.position()) } else { "answer" }
   }
 }
 
