@@ -271,6 +271,11 @@ fn Game.tell_history(edit self, words: Words) {
   }
 }
 
+// The evening that the side pane has the memory under, or none for “Sometime”.
+pub fn Game.filed_under(self, memory: Memory) -> Evening? {
+  if memory.is_true(@story.week) { memory.evening } else { @story.named_evening(memory) }
+}
+
 pub fn Game.position(self) -> Position { Position { evening: @evening, room: @room } }
 
 fn Game.hint(self) -> Text {

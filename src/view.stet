@@ -9,11 +9,11 @@ import ./names
 import ./party { Seed }
 import ./passage { Passage, Voice }
 import ./prose
-import ./story { Story }
 
 pub data App { game: Game, seed: Seed, draft: Text = "", earlier_lines: List<Text> = [] }
 
 const widest_pane = 44
+const number_width = 3
 const faint = Style { dim: true }
 
 table evening_color(evening: Evening) -> tui.Color {
@@ -48,7 +48,8 @@ pub fn show(edit app: App) {
   ui.row(() => {
     evening_tabs(app.game.evening)
     ui.spacer()
-    ui.label("party {app.seed} ", style: faint)
+    kind = if app.game.story.is_hazy() { "hazy party" } else { "party" }
+    ui.label("{kind} {app.seed} ", style: faint)
   })
 
   ui.with_size((columns, _) => ui.row(height: :fill, () => {
@@ -57,7 +58,9 @@ pub fn show(edit app: App) {
       transcript(app.game)
     })
 
-    obligations(app.game.story, app.game.evening, min(columns * 2 / 5, widest_pane))
+    // The numbers get columns of their own, or more lines would wrap than 24 rows can hold.
+    for_numbers = if app.game.story.is_hazy() { number_width } else { 0 }
+    obligations(app.game, min(columns * 2 / 5, widest_pane) + for_numbers)
   }))
 
   command_line(edit app)
@@ -125,66 +128,79 @@ fn contents(game: Game, title: Str, spot: Spot) {
   })
 }
 
-fn obligations(story: Story, now: Evening, width: Size) {
+fn obligations(game: Game, width: Size) {
   // The title counts the memories that have been heard and haven't come true.
   claim before ui.panel(title) {
-    spec left = story.memories.count(
-      memory => story.arrived.has(memory.guest) and not memory.is_true(story.week)
+    spec left = game.story.memories.count(
+      memory => game.story.arrived.has(memory.guest) and not memory.is_true(game.story.week)
     )
-    title == if story.is_happy() { "It all came true" } else { "To make happen: {left}" }
+    title == if game.story.is_happy() { "It all came true" } else { "To make happen: {left}" }
   }
 
-  // Nothing is given away of a guest who's still outside.
+  // No line is for a guest who's still outside.
   claim before obligation(shown, memory) {
-    shown == story and story.memories.has(memory) and story.arrived.has(memory.guest)
+    shown == game and game.story.memories.has(memory) and game.story.arrived.has(memory.guest)
   }
 
-  claim every memory in story.memories {
-    if story.arrived.has(memory.guest) { obligation(memory: memory) called }
+  claim every memory in game.story.memories {
+    if game.story.arrived.has(memory.guest) { obligation(memory: memory) called }
   }
 
-  heard = story.heard()
-  left = heard.count(memory => not memory.is_true(story.week))
+  story = game.story
+  left = story.heard().count(memory => not memory.is_true(story.week))
   title = if story.is_happy() { "It all came true" } else { "To make happen: {left}" }
   ui.panel(title, width: :fixed(width), height: :fill, () => {
-    ui.scroll("obligations", takes_focus: false, () => agenda(story, heard, now))
+    ui.scroll("obligations", takes_focus: false, () => agenda(game, story.listed()))
     if story.at_the_door() is not none {
       ui.label("♪ The doorbell! (“answer”)", style: Style { color: evening_color(:saturday) })
     }
   })
 }
 
-// The memories, each under its evening.
-fn agenda(story: Story, memories: [Memory], now: Evening) {
+// The memories, each under its evening, and then those that have yet to be given one.
+fn agenda(game: Game, memories: [Memory]) {
   claim every memory in memories { obligation(memory: memory) called }
 
   for done, evening in Evening.all {
     invariant every memory in memories {
-      if memory.evening.number() < done { obligation(memory: memory) called }
+      if game.filed_under(memory) is some(filed) and filed.number() < done {
+        obligation(memory: memory) called
+      }
     }
 
-    due = memories.filter(memory => memory.evening == evening)
-    if not due.is_empty() { section(story, due, evening, evening == now) }
+    section(game, memories, evening)
   }
+
+  section(game, memories, none)
 }
 
-fn section(story: Story, due: [Memory], evening: Evening, is_tonight: Bool) {
-  claim every memory in due { obligation(memory: memory) called }
+fn section(game: Game, memories: [Memory], evening: Evening?) {
+  claim every memory in memories {
+    if game.filed_under(memory) == evening { obligation(memory: memory) called }
+  }
 
-  heading = Style { color: evening_color(evening), bold: true, underline: is_tonight }
-  ui.label(evening.title, style: heading)
-  for memory in due { obligation(story, memory) }
+  due = memories.filter(memory => game.filed_under(memory) == evening)
+  if due.is_empty() { return }
+  color = if evening is some(known) { evening_color(known) } else { :usual }
+  heading = Style { color, bold: true, underline: evening == game.evening }
+  ui.label(evening?.title else "Sometime", style: heading)
+  for memory in due { obligation(game, memory) }
 }
 
-fn obligation(story: Story, memory: Memory) {
-  claim before ui.label(mark) { (mark == "✓") == memory.is_true(story.week) }
+fn obligation(game: Game, memory: Memory) {
+  claim before ui.label(mark) { (mark == "✓") == memory.is_true(game.story.week) }
   claim ui.label called
 
+  story = game.story
   is_done = memory.is_true(story.week)
   style = Style { color: if is_done { :green } else { :usual }, dim: is_done }
   ui.row(() => {
     mark = if is_done { "✓" } else if memory.fact is :brought(_) { "◇" } else { "○" }
     ui.label(mark, style: style, width: :fixed(2))
+    if story.number_of(memory) is some(number) {
+      ui.text("{number}", style: style, width: :fixed(number_width))
+    }
+
     ui.text(prose.obligation(story, memory), style: style, width: :fill)
   })
 }

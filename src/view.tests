@@ -119,3 +119,37 @@ test "the game can be played on a screen of any size" (columns: u8, rows: u8) {
   _ = render(edit session, edit app)
   expect app.game.room == :study
 }
+
+// Hazy party 7, after these commands, which are separated by commas.
+fn hazy_app(commands: Str) -> App {
+  var app = App { game: walkthrough.prepare(7, is_hazy: true).game, seed: 7 }
+  for line in commands.split(',') { app.game.enter(line) }
+  app
+}
+
+// Just the pane's headings, marks and numbers.
+fn outline(commands: Str) -> Text {
+  var app = hazy_app(commands)
+  pane_text(edit app)
+    .words()
+    .filter(word => {
+      word is "Monday" | "Wednesday" | "Friday" | "Sometime" | "○" | "◇" | "✓" | "?"
+        or word.to_int() is not none
+    })
+    .join(" ")
+}
+
+const all_in = "answer, answer, answer, answer"
+
+test "the top line says whether the party is hazy" {
+  var app = hazy_app("look"), session = ui.Session.new((80, 24))
+  expect render(edit session, edit app).lines()[0].trim().ends_with("  hazy party 7")
+  expect after_typing("").1.lines()[0].trim().ends_with("  party 1")
+}
+
+test "memories with clues wait under “Sometime”, by number, until they come true" {
+  expect outline(all_in) == "Monday ○ 1 Sometime ◇ 2 ◇ 3 ○ 4 ○ 5 ○ 6 ○ 7 ○ 8"
+  expect outline("{all_in}, monday, study, paint portrait")
+    == "Monday ○ 1 ✓ 8 Sometime ◇ 2 ◇ 3 ○ 4 ○ 5 ○ 6 ○ 7"
+  expect outline("study, paint portrait, answer") == "Monday ○ 1 Sometime ○ 2 ○ 3 ◇ 4"
+}
