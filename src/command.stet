@@ -20,6 +20,7 @@ pub type Command =
   | look
   | recall
   | ask(Guest)
+  | pencil(Int, Evening?)  // With no evening, it rubs the guess out.
   | inventory
   | hint
   | help
@@ -124,6 +125,17 @@ fn parse_giving(words: [Text]) -> Command {
   fail Unclear { advice: "To whom? Say “give” with a thing and a guest's name." }
 }
 
+const how_to_pencil = "In a hazy party, “pencil 4 friday” guesses that memory 4 was on Friday, and “pencil 4” rubs that out. Guess Monday, Wednesday or Friday."
+
+fn parse_pencil(words: [Text]) -> Command? {
+  number = try (try words.first()).to_int()
+  match words[1..] {
+    [] => :pencil(number, none)
+    [day] => :pencil(number, try evening_named(day))
+    else => none
+  }
+}
+
 fn is_verb(word: Str) -> Bool { Verb.from_name(word) is not none }
 
 // Cuts a question such as "how do I knit the scarf" down to its object.
@@ -166,6 +178,7 @@ fn parse_words(words: [Text]) -> Command {
     "look" | "l" if rest is [] | ["around"] => :look
     "look" | "l" | "examine" | "x" | "how" | "use" => :examine(topic(words))
     "history" | "trace" => :history(object_of("trace", rest))
+    "pencil" => parse_pencil(rest) else :unclear(how_to_pencil)
     "inventory" | "i" | "pockets" => :inventory
     "hint" => :hint
     "help" => :help

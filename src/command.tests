@@ -76,3 +76,17 @@ test "a guest can be asked what they remember" {
   expect parse(each("talk to Ada", "ask ada about the scarf", "look at Ada")) == :ask(:ada)
   expect parse("examine Ada's kite") == :examine(["ada's", "kite"])
 }
+
+test "a pencilled guess is a number and an evening, and the number alone rubs it out" {
+  expect parse(each("pencil 4 friday", "Pencil 4 Fri?")) == :pencil(4, :friday)
+  expect parse("pencil 4") == :pencil(4, none)
+  expect parse(
+    each(
+      "pencil",
+      "pencil friday",
+      "pencil 4 tuesday",
+      "pencil 4 mon fri",
+      "pencil 99999999999999999999 fri",
+    )
+  ) == :unclear(how_to_pencil)
+}

@@ -20,7 +20,8 @@ pub type Game {
   pub readonly room: Room = :parlour,
   pub readonly transcript: List<Passage> = [],
   pub readonly has_quit: Bool = false,
-  announced: List<Memory> = [],  // those that the player has been told have come true
+  announced: List<Memory> = [],        // those that the player has been told have come true
+  guesses: Map<Int, Evening> = Map(),  // pencilled in, by the memory's number
 }
   // A memory is announced only when it's been heard and has come true. The end is told once, with
   // the last of them.
@@ -63,6 +64,9 @@ const opening = "It's Saturday, it's your birthday, and the invitations are stil
 
 const first_advice = "She's wearing it, and you've never seen it before. Try “how scarf”, or “answer” to let the next guest in."
 
+const hazy_advice =
+  "Each hazy memory is of Monday, Wednesday or Friday. Use “pencil” to note a guess."
+
 const the_end = Passage { voice: :success, text: "The End. Happy birthday! (“quit” to leave)" }
 
 const help_lines = [
@@ -77,12 +81,15 @@ const help_lines = [
   "look, pockets, memories, hint, help, quit",
 ]
 
+const pencil_help = "pencil 4 fri, pencil 4 – guess, rub out"
+
 pub fn Game.new(take story: Story) -> Game {
   var game = Game { story }
   game.say(:heading, "Guests From Next Week")
   game.say(:narrator, opening)
   game.answer_door()
   game.say(:aside, first_advice)
+  if game.story.is_hazy() { game.say(:aside, hazy_advice) }
   game
 }
 
@@ -177,9 +184,13 @@ fn Game.obey(edit self, order: Command) {
     :look => @look()
     :recall => @recall(@story.listed())
     :ask(guest) => @ask(guest)
+    :pencil(number, guess) => @pencil(number, guess)
     :inventory => @say(:narrator, "You have {@list(:pockets) else "nothing in your pockets"}.")
     :hint => @say(:aside, @hint())
-    :help => for help in help_lines { @say(:aside, help) }
+    :help => {
+      for help in help_lines { @say(:aside, help) }
+      if @story.is_hazy() { @say(:aside, pencil_help) }
+    }
     :quit => @has_quit = true
     :unclear(text) => fail Advice { text }
   }
@@ -271,9 +282,47 @@ fn Game.tell_history(edit self, words: Words) {
   }
 }
 
+fn Game.pencil(edit self, number: Int, guess: Evening?) {
+  if not @story.is_hazy() {
+    fail Advice {
+      text: "There's nothing to guess, as these guests name their evenings. Start with --hazy for some who don't.",
+    }
+  }
+
+  memory = @story.heard().first_where(each => @story.number_of(each) == number)
+    else fail Advice { text: "You haven't heard a memory {number}." }
+  if memory.is_true(@story.week) {
+    fail Advice { text: "Memory {number} has already come true." }
+  }
+
+  if @story.named_evening(memory) is some(named) {
+    fail Advice { text: "There's no need to guess: {memory.guest.title} said {named.title}." }
+  }
+
+  match guess {
+    some(:saturday) => fail Advice {
+      text: "Saturday is the party. Guess Monday, Wednesday or Friday.",
+    }
+    some(evening) => {
+      @guesses[number] = evening
+      @say(:narrator, "You pencil in memory {number} for {evening.title}.")
+    }
+    none => {
+      _ = @guesses.swap_remove(number)
+      @say(:narrator, "You leave memory {number} under “Sometime”, with no guess.")
+    }
+  }
+}
+
+// What's pencilled in for the memory, until it comes true.
+pub fn Game.guess_for(self, memory: Memory) -> Evening? {
+  if memory.is_true(@story.week) { none } else { @guesses.get(try @story.number_of(memory)) }
+}
+
 // The evening that the side pane has the memory under, or none for “Sometime”.
 pub fn Game.filed_under(self, memory: Memory) -> Evening? {
-  if memory.is_true(@story.week) { memory.evening } else { @story.named_evening(memory) }
+  if memory.is_true(@story.week) { return memory.evening }
+  @story.named_evening(memory) else @guess_for(memory)
 }
 
 pub fn Game.position(self) -> Position { Position { evening: @evening, room: @room } }

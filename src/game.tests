@@ -390,3 +390,53 @@ test "a hint sends you to the door while any memory that you've heard is unsettl
   expect answer_to("answer, answer, study, hint", is_hazy: true) == "Try “knit scarf”."
   expect hazy_answer_to("hint") == "Try “knit scarf”."
 }
+
+test "a guess gets the same reply whether it's right or wrong" {
+  day = each("Monday", "Wednesday", "Friday")
+  expect hazy_answer_to("{all_in}, pencil 4 {day}") == "You pencil in memory 4 for {day}."
+}
+
+// The command gets this explanation, and nothing else changes.
+fn check_explains(start: Game, line: Str, advice: Str) {
+  var game = copy start
+  game.enter(line)
+  expect game.transcript[start.transcript.size + 1..] == [Passage { voice: :aside, text: advice }]
+  expect game.story == start.story and game.guesses == start.guesses
+  expect game.position() == start.position()
+}
+
+test "what can't be pencilled in is explained, and changes nothing" {
+  game = played("{all_in}, pencil 4 mon, monday, study, paint portrait", party: 7, is_hazy: true)
+  check_explains(
+    game,
+    "pencil 4 {each("saturday", "party")}",
+    "Saturday is the party. Guess Monday, Wednesday or Friday.",
+  )
+  for day in ["monday", "friday", ""] {
+    for number in [9, 0, -1, Int.min_value()] {
+      check_explains(game, "pencil {number} {day}", "You haven't heard a memory {number}.")
+    }
+
+    check_explains(game, "pencil 1 {day}", "There's no need to guess: Priya said Monday.")
+    check_explains(game, "pencil 8 {day}", "Memory 8 has already come true.")
+  }
+
+  check_explains(
+    played("answer", party: 7, is_hazy: true),
+    "pencil 3 monday",
+    "You haven't heard a memory 3.",
+  )
+  check_explains(
+    played("answer", party: 7),
+    "pencil 2 friday",
+    "There's nothing to guess, as these guests name their evenings. Start with --hazy for some who don't.",
+  )
+}
+
+test "only a hazy party's opening and help mention the pencil" {
+  is_hazy = each(false, true)
+  opened = walkthrough.prepare(7, is_hazy).game.transcript.map(passage => passage.text).join("\n")
+  expect opened.contains("Monday, Wednesday or Friday") == is_hazy
+    and opened.contains("pencil") == is_hazy
+  expect answer_to("help", party: 7, is_hazy: is_hazy).contains("pencil 4") == is_hazy
+}

@@ -195,7 +195,8 @@ fn obligation(game: Game, memory: Memory) {
   is_done = memory.is_true(story.week)
   style = Style { color: if is_done { :green } else { :usual }, dim: is_done }
   ui.row(() => {
-    mark = if is_done { "✓" } else if memory.fact is :brought(_) { "◇" } else { "○" }
+    waiting = if memory.fact is :brought(_) { "◇" } else { "○" }
+    mark = if is_done { "✓" } else if game.guess_for(memory) is none { waiting } else { "?" }
     ui.label(mark, style: style, width: :fixed(2))
     if story.number_of(memory) is some(number) {
       ui.text("{number}", style: style, width: :fixed(number_width))

@@ -1,6 +1,8 @@
 // A Session runs the view with no terminal.
 
+import random
 import ./samples { sample_story }
+import ./story { Story }
 import ./walkthrough
 
 const shift_tab = "\x1b[Z"
@@ -152,4 +154,83 @@ test "memories with clues wait under “Sometime”, by number, until they come 
   expect outline("{all_in}, monday, study, paint portrait")
     == "Monday ○ 1 ✓ 8 Sometime ◇ 2 ◇ 3 ○ 4 ○ 5 ○ 6 ○ 7"
   expect outline("study, paint portrait, answer") == "Monday ○ 1 Sometime ○ 2 ○ 3 ◇ 4"
+}
+
+test "a guess moves a memory under that evening, until it's replaced or rubbed out" {
+  expect outline("{all_in}, pencil 4 monday") == "Monday ○ 1 ? 4 Sometime ◇ 2 ◇ 3 ○ 5 ○ 6 ○ 7 ○ 8"
+  replaced = "{all_in}, pencil 4 monday, pencil 4 fri"
+  expect outline(replaced) == "Monday ○ 1 Friday ? 4 Sometime ◇ 2 ◇ 3 ○ 5 ○ 6 ○ 7 ○ 8"
+  expect outline("{replaced}, pencil 4") == outline(all_in)
+}
+
+test "a memory that comes true is ticked under its real evening, whatever was guessed" {
+  painted = "{all_in}, pencil 8 friday, monday, study, paint portrait"
+  expect outline(each(painted, "{painted}, pencil 8 friday"))
+    == "Monday ○ 1 ✓ 8 Sometime ◇ 2 ◇ 3 ○ 4 ○ 5 ○ 6 ○ 7"
+}
+
+// All that a hazy pane should show, given each number's guess.
+fn expected_pane(story: Story, guesses: [Evening?]) -> Text {
+  var heard = List<Memory>(), expected = List<Text>()
+  for guest in story.arrived {
+    heard.append(story.memories.filter(each => each.guest == guest))
+  }
+
+  for heading in ["Monday", "Wednesday", "Friday", "Sometime"] {
+    for at, memory in heard {
+      waiting = if memory.fact is :brought(_) { "◇" } else { "○" }
+      (under, mark) = if memory.is_true(story.week) {
+        (memory.evening.title, "✓")
+      } else if memory.form == :scarf {
+        (memory.evening.title, waiting)
+      } else if guesses[at] is some(guess) {
+        (guess.title, "?")
+      } else {
+        ("Sometime", waiting)
+      }
+
+      if under != heading { continue }
+      expected.push_unique(heading)
+      expected.push("{mark} {"{at + 1}".pad_end(2)} {prose.obligation(story, memory)}")
+    }
+  }
+
+  if story.arrived.size < 5 { expected.push("♪ The doorbell! (“answer”)") }
+  expected.join(" ")
+}
+
+test "at each step of a hazy party, every line of the pane can be read, and is where it belongs" (
+  seed: Seed,
+  luck: u32,
+) {
+  prepared = walkthrough.prepare(seed, is_hazy: true)
+  var app = App { game: prepared.game, seed }, rng = random.new(luck)
+  var guesses = List<Evening?>.filled(11, none)
+  for line in prepared.commands {
+    app.game.enter(line)
+    story = copy app.game.story
+    at = rng.below(story.heard().size)
+    guesses[at] = Evening.all[1..].get(rng.below(4))
+    app.game.enter("pencil {at + 1} {guesses[at]?.name else ""}")
+    expect app.game.story == story
+    expect pane_text(edit app) == expected_pane(story, guesses)
+  }
+}
+
+test "the fullest pane of the first million parties fits, with all four headings" {
+  var app = App { game: walkthrough.prepare(1547, is_hazy: true).game, seed: 1547 }
+  for line in "{all_in}, pencil 2 mon, pencil 3 wed, pencil 4 fri".split(',') {
+    app.game.enter(line)
+  }
+
+  guesses: List<Evening?> = [none, :monday, :wednesday, :friday]
+  expect app.game.story.memories.size == 11
+  expect pane_text(edit app) == expected_pane(app.game.story, guesses + List.filled(7, none))
+}
+
+test "a hazy party's whole opening is on the screen" {
+  var app = App { game: walkthrough.prepare(7, is_hazy: true).game, seed: 7 }
+  var session = ui.Session.new((80, 24))
+  screen = render(edit session, edit app)
+  expect screen.contains("Guests From Next Week") and screen.contains("“pencil”")
 }
