@@ -22,6 +22,8 @@ pub type Game {
   pub readonly has_quit: Bool = false,
   announced: List<Memory> = [],        // those that the player has been told have come true
   guesses: Map<Int, Evening> = Map(),  // pencilled in, by the memory's number
+  tally: Tally = Tally {},
+  has_slipped: Bool = false,  // in this command, since “take all” can be refused more than once
 }
   // A memory is announced only when it's been heard and has come true. The end is told once, with
   // the last of them.
@@ -56,6 +58,9 @@ spec fn Game.has_only_spoken_since(self, earlier: Game) -> Bool {
 }
 
 spec fn moves_all(order: Command) -> Bool { order is :pick_up_all | :drop_all(_) }
+
+// How many commands were refused with a guest's memory quoted, and how many asked for a hint.
+type Tally { slips: Int = 0, hints: Int = 0 }
 
 // Why a command couldn't be tried.
 type Advice { text: Text }
@@ -111,6 +116,7 @@ pub fn Game.enter(edit self, line: Str) {
     == if @story.is_happy() and not @story.memories.is_empty() { 1 } else { 0 }
 
   @say(:typed, line)
+  @has_slipped = false
   @obey(command.parse(line)) catch advice { @say(:aside, advice.text) }
   @report_progress()
 }
@@ -125,17 +131,19 @@ fn Game.report_progress(edit self) {
   if fulfilled.is_empty() { return }
   @announced.extend(fulfilled)
   prove every memory in @story.memories { @announced.has(memory) == @story.is_fulfilled(memory) }
-  @transcript.append(progress_report(@story, fulfilled))
+  @transcript.append(progress_report(@story, fulfilled, @tally))
 }
 
 // What's said when these memories have just been fulfilled.
-fn progress_report(story: Story, fulfilled: [Memory]) -> List<Passage> {
+fn progress_report(story: Story, fulfilled: [Memory], tally: Tally) -> List<Passage> {
   claim result.count_of(the_end) == if story.is_happy() { 1 } else { 0 }
   claim result.count(passage => passage.voice == :refusal) == 0
 
   var report = fulfilled.map(memory => good_news(memory))
   if story.is_happy() {
-    report.extend([Passage { voice: :narrator, text: prose.ending(story) }, the_end])
+    report.push(Passage { voice: :narrator, text: prose.ending(story) })
+    if story.is_hazy() { report.append(tally.report()) }
+    report.push(the_end)
   } else if story.heard().all(memory => story.is_fulfilled(memory)) {
     report.push(Passage {
       voice: :aside,
@@ -144,6 +152,12 @@ fn progress_report(story: Story, fulfilled: [Memory]) -> List<Passage> {
   }
 
   report
+}
+
+fn Tally.report(self) -> List<Passage> {
+  counts = Passage { voice: :narrator, text: "Slips: {@slips}. Hints: {@hints}." }
+  if @slips > 0 or @hints > 0 { return [counts] }
+  [counts, Passage { voice: :narrator, text: "You never put a foot wrong." }]
 }
 
 fn good_news(memory: Memory) -> Passage {
@@ -186,7 +200,10 @@ fn Game.obey(edit self, order: Command) {
     :ask(guest) => @ask(guest)
     :pencil(number, guess) => @pencil(number, guess)
     :inventory => @say(:narrator, "You have {@list(:pockets) else "nothing in your pockets"}.")
-    :hint => @say(:aside, @hint())
+    :hint => {
+      @tally.hints += 1
+      @say(:aside, @hint())
+    }
     :help => {
       for help in help_lines { @say(:aside, help) }
       if @story.is_hazy() { @say(:aside, pencil_help) }
@@ -501,6 +518,11 @@ fn Game.attempt(edit self, thing: ThingId, change: Change, room: Room, telling: 
   if outcome == :done {
     @room = room
     return @say(:narrator, telling)
+  }
+
+  if not outcome.quoted().is_empty() and not @has_slipped {
+    @has_slipped = true
+    @tally.slips += 1
   }
 
   for guest in copy @story.arrived[guests_before..] {

@@ -440,3 +440,46 @@ test "only a hazy party's opening and help mention the pencil" {
     and opened.contains("pencil") == is_hazy
   expect answer_to("help", party: 7, is_hazy: is_hazy).contains("pencil 4") == is_hazy
 }
+
+// The last lines of party 7, if these commands are followed by its solution.
+fn ending_after(commands: Str, is_hazy: Bool = true) -> Text {
+  solution = walkthrough.prepare(7).commands.join(", ")
+  answer_to("{commands}{solution}", party: 7, is_hazy: is_hazy).cut_text("go out to post them.\n").1
+    else panic("the story didn't end")
+}
+
+test "a hazy party's ending counts slips and hints, and a plain one's doesn't" {
+  end = the_end.text
+  expect ending_after("") == "Slips: 0. Hints: 0.\nYou never put a foot wrong.\n{end}"
+  expect ending_after("knit mittens, hint, ") == "Slips: 1. Hints: 1.\n{end}"
+  expect ending_after("knit mittens, knit mittens, ") == "Slips: 2. Hints: 0.\n{end}"
+  expect ending_after("answer, hint, hint, ") == "Slips: 0. Hints: 2.\n{end}"
+  expect ending_after(each("", "knit mittens, hint, "), is_hazy: false) == end
+}
+
+test "only a refusal that quotes a guest is a slip" {
+  expect played("answer, fri, give old needles to Otto", is_hazy: true).tally.slips == 1
+  own_memory = "study, wed, fold boat, mon, fold boat"
+  expect answer_to(own_memory, is_hazy: true).contains("You were there yourself.")
+  expect played("{own_memory}, juggle, give wool to Jun, pencil 9", is_hazy: true).tally.slips == 0
+}
+
+test "a command is one slip, however many memories it's refused for" {
+  sightings = [
+    remembers(:ada, :monday, 0, :wool, :found(:study)),
+    remembers(:jun, :monday, 0, :wool, :found(:study)),
+    remembers(:jun, :monday, 1, :boat, :found(:study)),
+    remembers(:jun, :monday, 2, :vase, :received),
+  ]
+  var game =
+    Game.new(Story.new(week_of([:wool, :boat, :vase]), sightings) else panic("it can be finished"))
+  for line in ["study", "take all"] { game.enter(line) }
+  expect game.transcript.count(passage => passage.voice == :refusal) == 2 and game.tally.slips == 1
+}
+
+test "a slip that brings in the last guest, and so ends the story, is in the tally" {
+  solved = "{scarf_given}, {boat_left}, {needles_given}"
+  expect not played(solved, is_hazy: true).story.is_happy()
+  expect answer_to("{solved}, wed, garden, take boat", is_hazy: true)
+    .contains("Slips: 1. Hints: 0.")
+}
