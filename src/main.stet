@@ -11,6 +11,7 @@ import ./walkthrough
 // A typed story at a birthday party where the guests arrive from next week.
 data Options {
   party: party.Seed?,  // play this party, and not a random one
+  hazy: Bool,          // have the guests give clues in place of their evenings
   solution: Bool,      // print the commands that complete the party, and don't play it
 } where party is not none or not solution, "--solution needs --party"
 
@@ -35,7 +36,7 @@ fn run_on_screen(edit app: App) -> ui.Ending {
 fn main() -> u8 {
   options = cli.read<Options>("guests") catch e { return cli.report(e) }
   seed = options.party else party.Seed(Random.below(party.random_parties))
-  prepared = walkthrough.prepare(seed)
+  prepared = walkthrough.prepare(seed, options.hazy)
   if options.solution {
     for line in prepared.commands { Console.print(line) }
     return 0

@@ -48,3 +48,15 @@ test "a solution needs a party, and a party's number has to be in range" {
     each("--solution", "--party -1", "--party 4294967296").words().map(word => Text(word))
   expect main() == 2
 }
+
+test "--hazy plays a hazy party, with or without a number" {
+  run_as_written()
+  Env.arguments = each("--hazy", "--party 7 --hazy").words().map(word => Text(word))
+  Stdin.after(1s, "quit\r")
+  expect main() == 0 and Stdout.out.contains("hazy party")
+}
+
+test "a hazy party's solution is the plain one's" {
+  Env.arguments = ["--party", "7", "--hazy", "--solution"]
+  expect main() == 0 and Stdout.out == "{walkthrough.prepare(7).commands.join("\n")}\n".bytes
+}

@@ -229,6 +229,47 @@ test "a hazy hint is the plain one, once the player could work out all that's be
   }
 }
 
+// A guest's words, or a line of what's still to come, names an evening only to deny it or for the
+// scarf.
+fn check_gives_nothing_away(said: Passage) {
+  is_quote = said.voice == :guest and not said.text.starts_with("You: ")
+  if not is_quote and not said.text.starts_with("○") { return }
+  is_scarf = said.text.contains("Thank you for the scarf!")
+    or (not is_quote and said.text.ends_with(" the scarf."))
+  for day in ["Monday", "Wednesday", "Friday"] {
+    expect is_scarf or not said.text.replace("It wasn't {day}.", "").contains(day)
+  }
+}
+
+test "however a player meddles, no quote or history names a hazy evening, or goes by one" (
+  seed: Seed,
+  luck: u32,
+  moves: u8,
+) {
+  var game = prepare(seed, is_hazy: true).game, rng = random.new(luck)
+  for _ in 0..moves % 64 { game.enter(meddle(game, edit rng)) }
+  for line in ["party", "memories"] { game.enter(line) }
+  story = copy game.story
+  for guest in story.arrived { game.enter("ask {guest.name}") }
+  for thing, life in story.week.things {
+    if story.origin_of(thing) is not none { continue }
+    (asked, said) = replies(game, ["history {life.stages[0].form.noun}"])
+    game = asked
+
+    // What's to come for the object is in the order heard.
+    to_come = story.arrived
+      .flat_map(guest => story.memories.filter(each => each.guest == guest and each.thing == thing))
+      .filter(memory => not memory.is_true(story.week))
+      .map(memory => "{prose.obligation(story, memory)}.")
+    expect said
+        .filter_map(line => line.text.cut_text(": ").1.map(rest => Text(rest)))
+        .filter(line => to_come.has(line))
+      == to_come
+  }
+
+  for said in game.transcript { check_gives_nothing_away(said) }
+}
+
 // The game after these commands, and all that they were answered with.
 fn replies(start: Game, commands: [Text]) -> (Game, List<Passage>) {
   var game = copy start

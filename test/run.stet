@@ -1,5 +1,5 @@
-// Plays a whole party in the built program, PROGRAM, on a terminal of its own, by typing the
-// solution that the program prints for it.
+// Plays a whole party, plain and then hazy, in the built program, PROGRAM, on a terminal of its
+// own, by typing the solution that the program prints for it.
 import exec
 import net
 import tasks
@@ -14,8 +14,13 @@ fn wait_for(terminal: net.Conn, edit screen: tui.Pane, text: Str) {
 }
 
 fn main() {
+  play([], "The End.")
+  play(["--hazy"], "You never put a foot wrong.")
+}
+
+fn play(flags: List<Text>, ending: Str) {
   program = Env.get("PROGRAM") else panic("PROGRAM isn't set")
-  last_party: List<Text> = [copy Str(program), "--party", "4294967295"]
+  last_party: List<Text> = [copy Str(program), "--party", "4294967295"] + flags
   solution = exec.output(exec.any_command(last_party + ["--solution"]))
   options = exec.Start {
     input: :terminal,
@@ -30,7 +35,7 @@ fn main() {
   var screen = tui.Pane.new(80, 24, 0)
   wait_for(terminal, edit screen, "Thank you for the scarf!")
   for line in solution.lines() { terminal.add("{line}\r".bytes) }
-  wait_for(terminal, edit screen, "The End.")
+  wait_for(terminal, edit screen, ending)
   terminal.add("quit\r".bytes)
 
   // Read to the end, since it can't end while the terminal's buffer is full.
