@@ -115,8 +115,9 @@ pub fn Game.enter(edit self, line: Str) {
   claim @transcript.count_of(the_end)
     == if @story.is_happy() and not @story.memories.is_empty() { 1 } else { 0 }
 
-  @say(:typed, line)
   @has_slipped = false
+  @say(:typed, line)
+  prove @refusals() == (old self).refusals()
   @obey(command.parse(line)) catch advice { @say(:aside, advice.text) }
   @report_progress()
 }
@@ -300,6 +301,10 @@ fn Game.tell_history(edit self, words: Words) {
 }
 
 fn Game.pencil(edit self, number: Int, guess: Evening?) {
+  // A guess changes nothing else in the game, and one that's turned down changes nothing at all.
+  claim identical(self, Game { ..old self, guesses: @guesses, transcript: @transcript })
+  claim if fails { identical(self, old self) }
+
   if not @story.is_hazy() {
     fail Advice {
       text: "There's nothing to guess, as these guests name their evenings. Start with --hazy for some who don't.",
@@ -338,6 +343,14 @@ pub fn Game.guess_for(self, memory: Memory) -> Evening? {
 
 // The evening that the side pane has the memory under, or none for “Sometime”.
 pub fn Game.filed_under(self, memory: Memory) -> Evening? {
+  // Until a memory with clues comes true, its place goes by the player's guess alone.
+  claim result
+    == if memory.is_true(@story.week) or @story.clues_of(memory).is_empty() {
+      memory.evening
+    } else {
+      if @story.number_of(memory) is some(number) { @guesses.get(number) } else { none }
+    }
+
   if memory.is_true(@story.week) { return memory.evening }
   @story.named_evening(memory) else @guess_for(memory)
 }

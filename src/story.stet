@@ -16,11 +16,15 @@ pub type Story {
 }
   // The player is never stuck.
   claim planner.can_come_true(@week, @memories)
+  // Every clue is true, and together they give each memory exactly one evening.
+  claim @clues.is_empty() or clues.have_one_solution(evenings_of(@memories), @clues)
   claim every method { @follows_from(old self) }
 
-// Nothing is forgotten: the memories are the same, no guest has left, and what was true still is.
+// Nothing is forgotten: the memories and clues are the same, no guest has left, and what was true
+// still is.
 pub spec fn Story.follows_from(self, earlier: Story) -> Bool {
   @memories == earlier.memories
+    and @clues == earlier.clues
     and earlier.arrived.is_prefix_of(@arrived)
     and every memory in @memories {
       if memory.is_true(earlier.week) { memory.is_true(@week) }
@@ -47,7 +51,7 @@ pub fn Story.new(
 ) -> Story? {
   claim (result is not none)
     == (planner.can_come_true(week, memories)
-      and (told.is_empty() or clues.solve(evenings_of(memories), told)))
+      and (told.is_empty() or clues.have_one_solution(evenings_of(memories), told)))
 
   if not planner.can_come_true(week, memories) { return none }
   if not told.is_empty() and not clues.solve(evenings_of(memories), told) { return none }
@@ -71,6 +75,11 @@ pub fn Story.heard(self) -> List<Memory> { @memories.filter(memory => @arrived.h
 // What's been heard, as it's listed for the player. A hazy party goes by the order of hearing, so
 // that a memory keeps its number.
 pub fn Story.listed(self) -> List<Memory> {
+  claim every memory in result { @memories.has(memory) and @arrived.has(memory.guest) }
+  claim every memory in @memories {
+    if @arrived.has(memory.guest) { result.has(memory) }
+  }
+
   if not @is_hazy() { return @heard() }
   @arrived.flat_map(guest => @memories.filter(memory => memory.guest == guest))
 }
@@ -81,11 +90,24 @@ pub fn Story.number_of(self, memory: Memory) -> Int? {
 }
 
 fn Story.heard_clues(self) -> List<Clue> {
+  claim every clue in result {
+    @clues.has(clue) and @arrived.has(@memories[clue.about].guest)
+  }
+
+  claim every clue in @clues {
+    if @arrived.has(@memories[clue.about].guest) { result.has(clue) }
+  }
+
   @clues.filter(clue => @arrived.has(@memories[clue.about].guest))
 }
 
 // Whether the clues heard so far leave the memory one evening. In a plain party, it's simply told.
 pub fn Story.is_settled(self, memory: Memory) -> Bool {
+  claim result
+    == (not @is_hazy()
+      or (@memories.find(memory) is some(at)
+        and clues.leave_one_evening(evenings_of(@memories), @heard_clues(), at)))
+
   if not @is_hazy() { return true }
   at = @memories.find(memory) else return false
   clues.settles(evenings_of(@memories), @heard_clues(), at)
@@ -222,6 +244,12 @@ pub fn Story.would_accept(self, act: Act) -> Bool {
 
 // Lets guests in, in their usual order, until the player could work out these memories' evenings.
 fn Story.settle(edit self, quoted: [Memory]) {
+  claim every memory in quoted { @is_settled(memory) }
+  claim @week == old @week
+
+  // Nobody comes in if it's clear already.
+  claim if (every memory in quoted { (old self).is_settled(memory) }) { @arrived == old @arrived }
+
   while not quoted.all(memory => @is_settled(memory)) {
     @arrived.push(@at_the_door() else panic("all the clues together settle every memory"))
   }
@@ -255,7 +283,10 @@ pub fn Story.attempt(edit self, act: Act) -> Outcome {
   }
 
   // The player could have worked out the evening of whatever is quoted.
-  claim every memory in result.quoted() { @is_settled(memory) }
+  claim if result is :circular(origin) { @is_settled(origin) }
+  claim if result is :contradicts(quoted) {
+    every memory in quoted { @is_settled(memory) }
+  }
 
   // A refusal always has something to quote, and the player has heard it.
   claim if result is :contradicts(quoted) {

@@ -168,18 +168,15 @@ fn agenda(game: Game, memories: [Memory]) {
       }
     }
 
-    section(game, memories, evening)
+    section(game, memories.filter(memory => game.filed_under(memory) == evening), evening)
   }
 
-  section(game, memories, none)
+  section(game, memories.filter(memory => game.filed_under(memory) is none), none)
 }
 
-fn section(game: Game, memories: [Memory], evening: Evening?) {
-  claim every memory in memories {
-    if game.filed_under(memory) == evening { obligation(memory: memory) called }
-  }
+fn section(game: Game, due: [Memory], evening: Evening?) {
+  claim every memory in due { obligation(memory: memory) called }
 
-  due = memories.filter(memory => game.filed_under(memory) == evening)
   if due.is_empty() { return }
   color = if evening is some(known) { evening_color(known) } else { :usual }
   heading = Style { color, bold: true, underline: evening == game.evening }
