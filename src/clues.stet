@@ -91,6 +91,8 @@ fn extreme(end: End, evenings: [Evening], clues: [Clue]) -> List<Evening> {
     invariant guess.size == evenings.size and guess[0] == evenings[0]
     invariant every evening in guess { evening != :saturday }
     invariant is_within(end, evenings, guess)
+
+    // No move passes over an evening that the clues would allow.
     invariant every way: List<Evening> {
       if fits(way, evenings, clues) { is_within(end, way, guess) }
     }
