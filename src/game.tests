@@ -483,3 +483,9 @@ test "a slip that brings in the last guest, and so ends the story, is in the tal
   expect answer_to("{solved}, wed, garden, take boat", is_hazy: true)
     .contains("Slips: 1. Hints: 0.")
 }
+
+test "README.md's clue is party 7's" {
+  expect hazy_answer_to("answer, answer, memories")
+    .lines()[2]
+    .ends_with("It was the same evening that you gave the scarf to Priya.”")
+}

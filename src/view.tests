@@ -1,7 +1,7 @@
 // A Session runs the view with no terminal.
 
 import random
-import ./samples { sample_story }
+import ./samples { hazy_story, sample_story }
 import ./story { Story }
 import ./walkthrough
 
@@ -114,8 +114,8 @@ test "Page Up scrolls the story back, and the next command returns to its end" {
   expect render(edit session, edit app).contains("The oven is warm")
 }
 
-test "the game can be played on a screen of any size" (columns: u8, rows: u8) {
-  var app = App { game: Game.new(sample_story()), seed: 1 }
+test "the game can be played on a screen of any size" (columns: u8, rows: u8, is_hazy: Bool) {
+  var app = App { game: Game.new(if is_hazy { hazy_story() } else { sample_story() }), seed: 1 }
   var session = ui.Session.new((columns, rows))
   session.send_keys("answer\rstudy\r")
   _ = render(edit session, edit app)
