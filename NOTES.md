@@ -1,11 +1,10 @@
 # Notes
 
 ## Open questions about the spec
-- **Is a “take all” that's refused for two things one slip, or two?** We say one, since it's one
-  command.
-- **Does a memory that has come true count as a clue?** We say no: only what the guests have said
-  settles a memory. So a ticked memory can still send a hint to the door, or bring guests in when
-  it's quoted. The alternative lets fewer guests in.
+- **What should the top line count in a hazy party?** The ticket counts every memory that's been
+  heard under its evening, and doesn't mention hazy parties. There that would give evenings away,
+  against rule 11, so we keep the rule and count only the scarf. The alternatives are to count your
+  guesses too, though a guess is meant to change only the pane, or to show no counts at all.
 
 ## Rules that must always hold
 1. Every party can be finished, by the commands that it was built from.
@@ -27,6 +26,8 @@
 11. The game never gives away the evening of a memory with clues before it comes true, by stating it
     or by ordering anything by it. Hints, the usual reasons for a refusal, and who is in the house on
     an evening are fair evidence.
+12. A count on the top line never includes a memory that I haven't heard, or one that has come true.
+13. The counts are up to date after every command, on the same screen as its reply.
 
 ## Other rules
 - A memory is established once a guest has said it, or once you have lived it yourself. If an action
@@ -66,6 +67,11 @@
   that don't fit it gets “Do you mean the wool?”, and nothing is done.
 - A guest who comes in early, or a clue, may mention a gift that's still outside. Naming it gets
   “Felix is still outside, with the teapot”.
+- Each evening on the top line has a count of its memories that you've heard and that haven't come
+  true, including gifts that need an origin. Preparations aren't counted. There's no “(0)”, and
+  Saturday never has a count.
+- A count has its label's colour and highlight, and is the same whichever evening you're visiting. At
+  80 by 24 the whole top line can be read, including the party's number.
 - A party's number is from 0 to 4,294,967,295. Nothing is saved.
 
 In a hazy party:
@@ -80,10 +86,14 @@ In a hazy party:
 - A memory is settled when the clues heard so far leave it one evening. When a refusal quotes guests,
   even for a gift that would be its own origin, those quoted come in first. Then waiting guests let
   themselves in, in their usual order, until every quoted memory is settled, and no further.
+- A memory that has come true isn't a clue: only what the guests have said settles a memory. So a
+  ticked memory can still send a hint to the door, or bring guests in when it's quoted.
 - While any memory that's been heard is unsettled, a hint sends you to the door.
 - Memories are numbered from 1 in the order heard, and are listed in that order in `memories`, `ask`,
   `history` and each part of the pane. At 80 by 24, every line of the pane can be read.
+- The top line counts only the scarf. A memory with clues is in no count, even if it's settled or
+  you've guessed its evening.
 - A guess changes only the pane, and gets the same reply whether it's right or wrong. It can't be
   Saturday, or be for a number not yet heard, the scarf or a memory that's true.
 - A slip is a command that's refused with a guest's memory quoted. One that only quotes your own
-  isn't. A hint is any use of `hint`.
+  isn't. A “take all” that's refused for several things is one slip. A hint is any use of `hint`.
