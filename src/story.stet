@@ -149,6 +149,12 @@ pub fn Story.is_fulfilled(self, memory: Memory) -> Bool {
   @arrived.has(memory.guest) and memory.is_true(@week)
 }
 
+// How many of the evening's memories have been heard, and have yet to come true. Those with clues
+// are left out, since counting one would give its evening away.
+pub fn Story.left_on(self, evening: Evening) -> Size {
+  @heard().count(memory => @named_evening(memory) == evening and not memory.is_true(@week))
+}
+
 pub fn Story.is_happy(self) -> Bool {
   claim result == every memory in @memories { @arrived.has(memory.guest) and memory.is_true(@week) }
 

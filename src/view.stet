@@ -46,7 +46,7 @@ pub fn show(edit app: App) {
   })
 
   ui.row(() => {
-    evening_tabs(app.game.evening)
+    evening_tabs(app.game)
     ui.spacer()
     kind = if app.game.story.is_hazy() { "hazy party" } else { "party" }
     ui.label("{kind} {app.seed} ", style: faint)
@@ -78,14 +78,19 @@ fn step_evening(edit app: App, step: Int) {
   submit(edit app, next.name)
 }
 
-fn evening_tabs(current: Evening) {
+fn evening_tabs(game: Game) {
   ui.styled_text(
     runs: Evening.all.map(evening => Run {
-      text: if evening == :saturday { " Saturday's party " } else { " {evening.title} " },
-      style: Style { color: evening_color(evening), reverse: evening == current },
+      text: tab_label(evening, game.story.left_on(evening)),
+      style: Style { color: evening_color(evening), reverse: evening == game.evening },
     }),
     wraps: false,
   )
+}
+
+fn tab_label(evening: Evening, left: Size) -> Text {
+  if evening == :saturday { return " Saturday's party " }
+  if left == 0 { " {evening.title} " } else { " {evening.title} ({left}) " }
 }
 
 // The house as it stands this evening.

@@ -9,9 +9,11 @@ const shift_tab = "\x1b[Z"
 const page_up = "\x1b[5~"
 const up = "\x1b[A"
 
-fn render(edit session: ui.Session, edit app: App) -> Text {
-  session.render((edit provider) => with ui.View = edit provider { show(edit app) }).text()
+fn draw(edit session: ui.Session, edit app: App) -> tui.Frame {
+  session.render((edit provider) => with ui.View = edit provider { show(edit app) })
 }
+
+fn render(edit session: ui.Session, edit app: App) -> Text { draw(edit session, edit app).text() }
 
 // Returns the app, and the text on an 80 by 24 screen, after these keys are typed.
 fn after_typing(keys: Str) -> (App, Text) {
@@ -233,4 +235,90 @@ test "a hazy party's whole opening is on the screen" {
   var session = ui.Session.new((80, 24))
   screen = render(edit session, edit app)
   expect screen.contains("Guests From Next Week") and screen.contains("“pencil”")
+}
+
+// The 80 by 24 screen of a fresh party, after these commands, which are separated by commas.
+fn screen_after(commands: Str, seed: Seed = 7, is_hazy: Bool = false) -> tui.Frame {
+  var app = App { game: walkthrough.prepare(seed, is_hazy).game, seed }
+  var session = ui.Session.new((80, 24))
+  if not commands.is_empty() { session.send_keys("{commands.replace(", ", "\r")}\r") }
+  draw(edit session, edit app)
+}
+
+// The top line, between Saturday's label and the party's number.
+fn tabs_on(screen: Str) -> Text {
+  rest = screen.lines()[0].strip_prefix(" Saturday's party  ") else panic("Saturday has changed")
+  rest.cut_text("party ").0.trim_suffix("hazy ").trim()
+}
+
+fn tabs_after(commands: Str, is_hazy: Bool = false) -> Text {
+  tabs_on(screen_after(commands, is_hazy: is_hazy).text())
+}
+
+test "the top line counts each evening's memories as they're heard" {
+  expect tabs_after("") == "Monday (1)  Wednesday  Friday"
+  expect tabs_after("answer") == "Monday (1)  Wednesday  Friday (1)"
+  expect tabs_after(all_in) == "Monday (5)  Wednesday  Friday (3)"
+}
+
+test "Tab leaves the counts as they are, and a count has its label's colour and highlight" {
+  var app = App { game: walkthrough.prepare(7).game, seed: 7 }, session = ui.Session.new((80, 24))
+  session.send_keys("answer\r".repeat(4))
+  for label in ["Monday (5)", "Wednesday", "Friday (3)", "Saturday's party"] {
+    session.send_keys("\t")
+    screen = draw(edit session, edit app)
+    expect tabs_on(screen.text()) == "Monday (5)  Wednesday  Friday (3)"
+    expect ui.highlighted_text(screen).lines()[0].trim() == label
+    for (text, color) in [(" Monday (5) ", tui.Color.blue), (" Friday (3) ", tui.Color.yellow)] {
+      expect screen.runs()[0].any(run => run.text == text and run.style.color == color)
+    }
+  }
+}
+
+test "a preparation isn't counted, and a count goes when its last memory comes true" {
+  expect tabs_after("knit scarf") == "Monday (1)  Wednesday  Friday"
+  given = screen_after("knit scarf, monday, give scarf to Priya").text()
+  expect tabs_on(given) == "Monday  Wednesday  Friday" and given.contains("The doorbell!")
+}
+
+test "a guest who lets themselves in is counted on the screen that has the refusal" {
+  refused = screen_after("study, paint portrait").text()
+  expect tabs_on(refused) == "Monday (2)  Wednesday  Friday (1)"
+  expect refused.contains("That isn't how it happened.")
+}
+
+test "a memory that comes true before it's heard is never counted" {
+  painted = "monday, study, paint portrait"
+  expect tabs_after(painted) == "Monday (1)  Wednesday  Friday"
+  expect tabs_after("{painted}, {all_in}") == "Monday (4)  Wednesday  Friday (3)"
+}
+
+test "Friday's count goes down when its memory comes true on Saturday" {
+  expect tabs_after("{all_in}, hall, carve new spoon, hall, bake cake, leave cake in study")
+    == "Monday (5)  Wednesday  Friday (2)"
+}
+
+test "a finished party has no counts" {
+  solution = walkthrough.prepare(7).commands.join(", ")
+  expect tabs_after(solution, each(false, true)) == "Monday  Wednesday  Friday"
+}
+
+test "three counts and the longest party number fit on the top line" {
+  screen = screen_after(all_in, seed: 4294967295).text()
+  expect tabs_on(screen) == "Monday (3)  Wednesday (5)  Friday (3)"
+  expect screen.lines()[0].trim().ends_with("  party 4294967295")
+}
+
+test "a hazy party counts only the scarf, whatever is settled, guessed or comes true" {
+  commands = each(
+    "",
+    "answer",
+    "study, paint portrait",
+    all_in,
+    "{all_in}, pencil 4 monday, pencil 8 friday",
+    "{all_in}, monday, study, paint portrait",
+  )
+  expect tabs_after(commands, is_hazy: true) == "Monday (1)  Wednesday  Friday"
+  expect tabs_after("{all_in}, knit scarf, monday, give scarf to Priya", is_hazy: true)
+    == "Monday  Wednesday  Friday"
 }
