@@ -1,6 +1,7 @@
 // A Session runs the view with no terminal.
 
 import random
+import ./meddler { meddle }
 import ./samples { hazy_story, sample_story }
 import ./story { Story }
 import ./walkthrough
@@ -321,4 +322,46 @@ test "a hazy party counts only the scarf, whatever is settled, guessed or comes 
   expect tabs_after(commands, is_hazy: true) == "Monday (1)  Wednesday  Friday"
   expect tabs_after("{all_in}, knit scarf, monday, give scarf to Priya", is_hazy: true)
     == "Monday  Wednesday  Friday"
+}
+
+// What `tabs_on` should give. It goes by the quotes in the story's text, and not by who has
+// arrived.
+fn expected_tabs(game: Game) -> Text {
+  story = game.story
+  var labels = List<Text>()
+  for evening in Evening.all[1..] {
+    var left = 0
+    for memory in story.memories {
+      quote = prose.quote(story, memory)
+      is_told = game.transcript.any(said => said.voice == :guest and said.text == quote)
+        and memory.evening == evening
+        and (memory.form == :scarf or not story.is_hazy())
+      if is_told and not memory.is_true(story.week) { left += 1 }
+    }
+
+    labels.push(if left == 0 { evening.title } else { "{evening.title} ({left})" })
+  }
+
+  labels.join("  ")
+}
+
+test "however a player meddles, the top line is whole and up to date after every command" (
+  seed: Seed,
+  is_hazy: Bool,
+  luck: u32,
+) {
+  var app = App { game: walkthrough.prepare(seed, is_hazy).game, seed }, rng = random.new(luck)
+  var session = ui.Session.new((80, 24))
+  for _ in 0..40 {
+    line = match rng.below(12) {
+      0 => "answer"
+      1 => "pencil {rng.between(1, 11)} {Evening.all[rng.between(1, 3)].name}"
+      else => meddle(app.game, edit rng)
+    }
+
+    session.send_keys("{line}\r")
+    screen = render(edit session, edit app)
+    expect tabs_on(screen) == expected_tabs(app.game)
+    expect screen.lines()[0].trim().ends_with(" party {seed}")
+  }
 }

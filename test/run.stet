@@ -14,11 +14,12 @@ fn wait_for(terminal: net.Conn, edit screen: tui.Pane, text: Str) {
 }
 
 fn main() {
-  play([], "The End.")
-  play(["--hazy"], "You never put a foot wrong.")
+  play([], "Monday (3)  Wednesday (5)  Friday (3)", "The End.")
+  play(["--hazy"], "Monday  Wednesday  Friday (1)", "You never put a foot wrong.")
 }
 
-fn play(flags: List<Text>, ending: Str) {
+// `counts` is what the top line should show once every guest is in.
+fn play(flags: List<Text>, counts: Str, ending: Str) {
   program = Env.get("PROGRAM") else panic("PROGRAM isn't set")
   last_party: List<Text> = [copy Str(program), "--party", "4294967295"] + flags
   solution = exec.output(exec.any_command(last_party + ["--solution"]))
@@ -34,8 +35,13 @@ fn play(flags: List<Text>, ending: Str) {
   terminal = Exec.stream(child, :input) else panic("it has no terminal")
   var screen = tui.Pane.new(80, 24, 0)
   wait_for(terminal, edit screen, "Thank you for the scarf!")
-  for line in solution.lines() { terminal.add("{line}\r".bytes) }
+  lines = solution.lines()
+  answers = lines.count(line => line == "answer")  // These come first.
+  for line in lines[..answers] { terminal.add("{line}\r".bytes) }
+  wait_for(terminal, edit screen, counts)
+  for line in lines[answers..] { terminal.add("{line}\r".bytes) }
   wait_for(terminal, edit screen, ending)
+  wait_for(terminal, edit screen, "Monday  Wednesday  Friday  ")
   terminal.add("quit\r".bytes)
 
   // Read to the end, since it can't end while the terminal's buffer is full.
