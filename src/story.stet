@@ -152,6 +152,25 @@ pub fn Story.is_fulfilled(self, memory: Memory) -> Bool {
 // How many of the evening's memories have been heard, and have yet to come true. Those with clues
 // are left out, since counting one would give its evening away.
 pub fn Story.left_on(self, evening: Evening) -> Size {
+  claim result == @memories.count(memory => {
+    memory.evening == evening
+      and @arrived.has(memory.guest)
+      and not memory.is_true(@week)
+      and not @clues.any(clue => @memories[clue.about] == memory)
+  })
+
+  // The player isn't sent to an evening for nothing, or by a memory that they have to work out.
+  claim if result > 0 {
+    any memory in @heard() {
+      @named_evening(memory) == evening and not @is_fulfilled(memory)
+    }
+  }
+
+  // In a plain party, an evening with no count has nothing left that the player knows of.
+  claim every memory in @heard() {
+    if result == 0 and not @is_hazy() and memory.evening == evening { memory.is_true(@week) }
+  }
+
   @heard().count(memory => @named_evening(memory) == evening and not memory.is_true(@week))
 }
 

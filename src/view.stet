@@ -79,6 +79,14 @@ fn step_evening(edit app: App, step: Int) {
 }
 
 fn evening_tabs(game: Game) {
+  // Each evening is labelled with its own count, as the story now stands.
+  claim ui.styled_text called
+  claim before ui.styled_text(runs) {
+    runs.size == Evening.all.size and every at, evening in Evening.all {
+      runs[at].text == tab_label(evening, game.story.left_on(evening))
+    }
+  }
+
   ui.styled_text(
     runs: Evening.all.map(evening => Run {
       text: tab_label(evening, game.story.left_on(evening)),
