@@ -48,3 +48,68 @@ These are as NOTES.md describes them, but could hurt a player.
   the changed function's claims proved: storing the real evening as your guess, heading a part of the
   pane with a real evening, printing a count that's one too high, giving to a guest who isn't in the
   house, and a move that doesn't last until Friday. The program has none of them.
+
+## 2027-01-07, second review, at 7ad5c30
+Seven more bugs. In four, a typed line does something that wasn't asked. Two are untrue replies, and
+one is in the layout. None stops a party from being finished. The code hasn't changed since the first
+review, so its two bugs still stand.
+
+### Bugs, worst first
+Each was seen in the built program at 80 by 24, with `--party 7` unless it says otherwise.
+
+1. **The wrong gift is given to the wrong guest.**
+   - Input: `answer`, `answer`, `give Mabel the present from Jun`.
+   - Right answer: an attempt to give Jun's jam to Mabel, which Ada's memory refuses, or else a
+     question and nothing done.
+   - What it did: “You find Jun in the parlour, and hand over Mabel's spoon”, which can't be undone.
+2. **An evening after a tool is ignored, and the thing is made tonight.**
+   - Input: `knit scarf with needles on monday`. The “with needles” is how a recipe is worded by `how`.
+   - Right answer: a question and nothing done, as NOTES.md says of words that don't fit, and as
+     `knit scarf on monday` gets. Knitting it on Monday would do too.
+   - What it did: it knitted the scarf on Saturday, with no word about the evening. With `--hazy`,
+     `answer` four times, `study`, `paint portrait with brush on monday` gets “That isn't how it
+     happened”, and “Slips: 1” at the end, although Monday is the right evening.
+3. **With two rooms in a line, the wrong one is used.**
+   - Input: `leave wool in study and needles in garden`, then `go from the garden to the hall`.
+   - Right answer: the wool goes to the study and you go to the hall, or each gets a question.
+   - What it did: “You leave the wool in the garden”, and then you stay in the garden.
+4. **A guest's name alone is taken for their gift.**
+   - Input: `answer`, `give Mabel to Priya`, `answer`, `monday`, `eat Jun`.
+   - Right answer: a question or a refusal, and nothing done, since neither line names a thing.
+   - What it did: it gave Mabel's spoon away, and ate Jun's jam. Neither can be undone.
+5. **Tulips that you have to pick are “best left alone”.**
+   - Input: with `--party 15`, `answer` four times, `garden`, `take trowel`, `hall`, `plant bulbs`,
+     `wednesday`, `take tulips` (or `pick up tulips`).
+   - Right answer: a pointer to `pick tulips`. By rule 7 in NOTES.md, a refusal's reason is true.
+   - What it did: “The tulips are best left alone”, while the pane says “Pick the tulips” for tonight.
+6. **The scarf and its guest are said to play no part.**
+   - Input: `how 'scarf'`, `how “scarf”`, `l Priya`, or `examine it` straight after `knit scarf`.
+   - Right answer: what `how scarf` or `look Priya` says, or that the words weren't understood.
+     NOTES.md gives “plays no part” as the reply for scenery.
+   - What it did: “That plays no part in your week.”
+7. **Two rooms' guests run together.**
+   - Input: with `--party 95 --hazy`, `friday`.
+   - Right answer: “2 guests” under the parlour and again under the kitchen, with a gap between.
+   - What it did: “2 guests2 guests”.
+
+### For the owner to decide
+- **Leaving loses a random party for good.** Nothing is saved, as NOTES.md says. But `quit` and Ctrl-C
+  also take the party's number off the screen, with no question, so you can't even start it again
+  unless you noted it. Should the number be printed on the way out?
+- **The game's own questions can't be answered.** In the hall, `carve log` asks “Into what: the spoon
+  or the wooden duck?”, and `spoon` then gets “You don't know how to “spoon””. Should a short answer
+  work, or the question say to type the whole command again?
+- **Pasted lines become one command.** Pasting what `--solution` prints just answers the door once.
+  Should each line be a command?
+
+### What was tried
+- Whole sentences as a player might type them: two guests, rooms or things in a line, “with”, “from”
+  and “on”, pronouns, quotation marks, and answers to the game's questions.
+- 48,406 screens at 80 by 24, from 600 games of random commands, Page Up and hints, half of them hazy.
+  Each was compared with its reply. The reply's end, any refusal's reason and the whole side pane were
+  always in view. A long reply's start can be above the screen, as it was for an `answer` in half of
+  the hazy games.
+- 300 parties finished by typing the obligations word for word, except those that begin “Have”. After
+  every step, each thing in sight was looked up by its printed name, and none was denied.
+- The terminal: Ctrl-Z and `fg`, SIGTERM, SIGHUP and SIGINT, mouse clicks, Escape, Ctrl-D and other
+  stray keys, Tab while recalling a command, paging through `memories`, and 60 by 16 and 250 by 70.
