@@ -402,7 +402,7 @@ fn check_explains(start: Game, line: Str, advice: Str) {
   game.enter(line)
   expect game.transcript[start.transcript.size + 1..] == [Passage { voice: :aside, text: advice }]
   expect game.story == start.story and game.guesses == start.guesses
-  expect game.position() == start.position()
+  expect game.position() == start.position() and game.tally == start.tally and not game.has_quit
 }
 
 test "what can't be pencilled in is explained, and changes nothing" {
@@ -488,4 +488,13 @@ test "README.md's clue is party 7's" {
   expect hazy_answer_to("answer, answer, memories")
     .lines()[2]
     .ends_with("It was the same evening that you gave the scarf to Priya.”")
+}
+
+test "“exit study” and “quit knitting” don't end the game" {
+  check_explains(
+    played("enter study", party: 7),
+    each("exit study", "quit knitting", "exit out"),
+    "“quit” alone leaves the game. To walk to a room, name it.",
+  )
+  expect played("enter study, exit study, quit knitting, exit", party: 7).has_quit
 }

@@ -19,6 +19,15 @@ test "quit ends the program, and the terminal is put back" {
   expect Stdout.out.contains("oven")
 }
 
+test "the program goes on after “exit study”, and ends at “exit”" {
+  run_as_written()
+  Env.arguments = ["--party", "7"]
+  Stdin.after(1s, "enter study\rexit study\rquit knitting\r")
+  Stdin.after(2s, "kitchen\r")
+  Stdin.after(3s, "exit\r")
+  expect main() == 0 and Stdout.out.contains("oven")
+}
+
 test "Ctrl-C isn't a success" {
   run_as_written()
   Stdin.after(1s, "\x03")
