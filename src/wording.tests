@@ -1,0 +1,82 @@
+// A line does what its words ask, or else nothing. These tests build lines from parts whose meaning
+// they know, and judge the game by what becomes of it, so they share nothing with the parser.
+import random
+import ./forms { Form, Verb }
+import ./game { Game }
+import ./house { Evening, Guest, Room }
+import ./meddler { meddle }
+import ./walkthrough
+
+fn words_in(text: Str) -> List<Text> { text.words().map(word => Text(word)) }
+
+const giving_verbs = words_in("give hand lend offer")
+const moving_verbs = words_in("take get drop put leave place") + ["pick up", "put down"]
+
+const making_verbs = Verb.all.map(verb => Text(verb.name))
+  + words_in("make break glue fix repair sow float launch cook")
+
+const verbs = giving_verbs
+  + moving_verbs
+  + making_verbs
+  + words_in("quit exit answer door open greet wait z go walk enter visit travel north")
+  + words_in("ask talk look examine how use history pencil memories pockets hint help")
+
+const vocabulary = verbs
+  + words_in("front bell doorbell game all and to in on with up of from into out some 1 é")
+  + Form.all.map(form => form.short_noun())
+  + Room.all.map(room => Text(room.name))
+  + Evening.all.map(evening => Text(evening.name))
+  + Guest.all.map(guest => Text(guest.name))
+
+fn pick<T: Copy>(options: [T], edit rng: random.Rng) -> T { options[rng.below(options.size)] }
+
+// The same line, with some of what's ignored: capitals, articles, “please” and punctuation.
+fn dressed(line: Str, edit rng: random.Rng) -> Text {
+  var result = ""
+  for word in line.words() {
+    result.add(pick(["", "", "", "the ", "a ", "an ", "please, "], edit rng))
+    result.add(if rng.chance(0.2) { word.upper_ascii() } else { Text(word) })
+    result.add(pick([" ", " ", " ", ", ", "! ", " ? ", "... "], edit rng))
+  }
+
+  result
+}
+
+fn part_played(seed: u32, edit rng: random.Rng) -> Game {
+  var game = walkthrough.prepare(seed, rng.chance(0.5)).game
+  for _ in 0..rng.below(30) { game.enter(meddle(game, edit rng)) }
+  game
+}
+
+fn after(start: Game, line: Str) -> Game {
+  var game = copy start
+  game.enter(line)
+  game
+}
+
+// The line changes nothing, and just gets advice that has these words in it.
+fn check_only_advises(start: Game, line: Str, advice: Str) {
+  game = after(start, line)
+  said = game.transcript[start.transcript.size + 1..]
+  reply = said.map(passage => passage.text).join(" ")
+  if game.has_quit { panic("“{line}” ended the game") }
+  if game.story != start.story or game.position() != start.position() {
+    panic("“{line}” did something: {reply}")
+  }
+
+  if not (said is [only] and only.voice == :aside and reply.contains(advice)) {
+    panic("“{line}” got the wrong advice: {reply}")
+  }
+}
+
+test "the game ends just when that's all that the line asks" (seed: u32, luck: u32) {
+  var rng = random.new(luck)
+  game = part_played(seed, edit rng)
+  for word in vocabulary {
+    expect after(game, dressed(word, edit rng)).has_quit == (word[..] is "quit" | "exit")
+    quit = pick(["quit", "exit"], edit rng)
+    check_only_advises(game, dressed("{quit} {word}", edit rng), "“quit” alone")
+    expect not after(game, "{word} {quit}").has_quit
+    expect not after(game, "{word} {pick(vocabulary, edit rng)}").has_quit
+  }
+}
