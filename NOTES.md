@@ -28,6 +28,7 @@
     an evening are fair evidence.
 12. A count on the top line never includes a memory that I haven't heard, or one that has come true.
 13. The counts are up to date after every command, on the same screen as its reply.
+14. The program ends only when I asked for just that.
 
 ## Other rules
 - A memory is established once a guest has said it, or once you have lived it yourself. If an action
@@ -36,6 +37,10 @@
 - An action contradicts a memory if it makes a true memory false, or leaves no way for the memories
   to come true. So there's no unhappy ending, and no undo.
 - Keys are read one at a time into a command line, and a few act at once.
+- Articles, “please” and punctuation are ignored. A line that “does nothing” changes no object, leaves
+  you where and when you are, lets no guest in and isn't a slip.
+- `quit` or `exit` alone ends the program, as does Ctrl-C. With any other word it does nothing, and says
+  that “quit” alone leaves, and that naming a room walks there.
 - Moving a thing on an earlier evening doesn't undo moving it on a later one. Take the wool on
   Friday, then leave it in the garden on Saturday, and on Friday it's still in your pockets.
 - A gift can stand in as a tool before it has arrived, since it has been in your pockets since

@@ -27,7 +27,9 @@ pub type Command =
   | quit
   | unclear(Text)  // with what to tell the player
 
-const fillers = ["the", "a", "an", "some", "please", "of", "from", "into", "out"]
+const ignored = ["the", "a", "an", "please"]
+const fillers = ["some", "of", "from", "into", "out"]
+const separators = ascii_set_where(c => not c.is_letter() and not c.is_digit())
 
 table usual_word(word: Str) -> Str? {
   "knife"                 => "penknife"
@@ -53,7 +55,17 @@ pub fn words_of(line: Str) -> List<Text> {
     .words()
     .map(word => Text(word.trim_chars(ascii_set(".,!?;\""))))
     .map(word => Text(usual_word(word) else word))
-    .filter(word => not word.is_empty() and not fillers.has(word))
+    .filter(word => not word.is_empty() and not ignored.has(word) and not fillers.has(word))
+}
+
+// The same for a rule that must overlook no word. Fillers are kept, and any punctuation parts
+// words.
+fn every_word(line: Str) -> List<Text> {
+  var text = line.lower_ascii()
+  for mark in ["‘", "’", "“", "”", "…", "–", "—"] { text = text.replace(mark, " ") }
+  text.split_in(separators)
+    .map(word => Text(word))
+    .filter(word => not word.is_empty() and not ignored.has(word))
 }
 
 fn evening_named(word: Str) -> Evening? {
@@ -156,7 +168,11 @@ fn topic(question: [Text]) -> Words {
 type Unclear { advice: Text }
 
 pub fn parse(line: Str) -> Command {
-  parse_words(words_of(line)) catch e { :unclear(e.advice) }
+  // Leaving can't be undone, so it has to be all that the line says.
+  match every_word(line) {
+    ["quit" | "exit"] => :quit
+    else => parse_words(words_of(line)) catch e { :unclear(e.advice) }
+  }
 }
 
 fn parse_words(words: [Text]) -> Command {
@@ -182,7 +198,7 @@ fn parse_words(words: [Text]) -> Command {
     "inventory" | "i" | "pockets" => :inventory
     "hint" => :hint
     "help" => :help
-    "quit" | "exit" => :quit
+    "quit" | "exit" => :unclear("“quit” alone leaves the game. To walk to a room, name it.")
     else =>
       parse_destination(words[..1]) else :unclear("You don't know how to “{verb}”. Try “help”.")
   }
