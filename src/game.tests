@@ -498,3 +498,22 @@ test "“exit study” and “quit knitting” don't end the game" {
   )
   expect played("enter study, exit study, quit knitting, exit", party: 7).has_quit
 }
+
+const two_gifts = "answer, answer"
+
+test "“open the jam”, “greet Priya” and “wait” don't answer the door" {
+  monday = "{two_gifts}, monday"
+  game = played(monday, party: 7)
+  for line in ["open the jam", "greet Priya", "answer Priya", "open", "greet"] {
+    check_explains(game, line, "“answer” alone lets the next guest in.")
+  }
+
+  for line in ["wait", "z", "wait 1 evening"] {
+    check_explains(game, line, "To let time pass, name an evening or press Tab.")
+  }
+
+  expect answer_to("{monday}, open the door", party: 7)
+    .starts_with("You hurry back to the party.\nAda shakes")
+  expect answer_to("{monday}, open the door, answer the doorbell", party: 7)
+    .starts_with("Noor steps in")
+}
