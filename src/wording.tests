@@ -80,3 +80,31 @@ test "the game ends just when that's all that the line asks" (seed: u32, luck: u
     expect not after(game, "{word} {pick(vocabulary, edit rng)}").has_quit
   }
 }
+
+const door_lines = words_in("answer door")
+  + ["door", "front door", "bell", "doorbell"].flat_map(it => ["answer {it}", "open {it}"])
+
+test "the door is answered just when that's all that the line asks" (seed: u32, luck: u32) {
+  var rng = random.new(luck)
+  game = after(walkthrough.prepare(seed).game, "monday")
+  for line in door_lines {
+    answered = after(game, dressed(line, edit rng))
+    expect answered.evening == :saturday and answered.story.arrived.size == 2
+  }
+
+  for word in vocabulary + [""] {
+    line = Text("{pick(door_lines + ["open", "greet", "open front"], edit rng)} {word}".trim())
+    if not door_lines.has(line) {
+      check_only_advises(game, dressed(line, edit rng), "“answer”")
+    }
+
+    check_only_advises(game, dressed("{pick(["wait", "z"], edit rng)} {word}", edit rng), "Tab")
+
+    // Whatever a line begins with, nobody else comes in unless it's to object.
+    other = Text("{word} {pick(["", "door", pick(vocabulary, edit rng)], edit rng)}".trim())
+    tried = after(game, other)
+    expect tried.story.arrived.size == 1
+      or door_lines.has(other)
+      or tried.transcript.any(passage => passage.voice == :refusal)
+  }
+}
