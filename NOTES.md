@@ -28,7 +28,7 @@
     an evening are fair evidence.
 12. A count on the top line never includes a memory that I haven't heard, or one that has come true.
 13. The counts are up to date after every command, on the same screen as its reply.
-14. The program ends only when I asked for just that.
+14. The program ends, or I answer the door, only when I asked for just that.
 
 ## Other rules
 - A memory is established once a guest has said it, or once you have lived it yourself. If an action
@@ -41,6 +41,10 @@
   you where and when you are, lets no guest in and isn't a slip.
 - `quit` or `exit` alone ends the program, as does Ctrl-C. With any other word it does nothing, and says
   that “quit” alone leaves, and that naming a room walks there.
+- The door is answered by `answer` or `door` alone, or by `answer` or `open` with just “door”, “front
+  door”, “bell” or “doorbell”. Any other line that begins with `answer`, `door`, `open` or `greet` does
+  nothing, and says that “answer” lets the next guest in.
+- A line that begins with `wait` or `z` does nothing, and says to name an evening or press Tab.
 - Moving a thing on an earlier evening doesn't undo moving it on a later one. Take the wool on
   Friday, then leave it in the garden on Saturday, and on Friday it's still in your pockets.
 - A gift can stand in as a tool before it has arrived, since it has been in your pockets since

@@ -168,9 +168,12 @@ fn topic(question: [Text]) -> Words {
 type Unclear { advice: Text }
 
 pub fn parse(line: Str) -> Command {
-  // Leaving can't be undone, so it has to be all that the line says.
+  // Leaving and answering the door can't be undone, so each has to be all that the line says.
   match every_word(line) {
     ["quit" | "exit"] => :quit
+    ["answer" | "door"] => :answer_door
+    ["answer" | "open", "door" | "bell" | "doorbell"] => :answer_door
+    ["answer" | "open", "front", "door"] => :answer_door
     else => parse_words(words_of(line)) catch e { :unclear(e.advice) }
   }
 }
@@ -187,7 +190,8 @@ fn parse_words(words: [Text]) -> Command {
     "give" | "hand" | "lend" | "offer" => parse_giving(words)
     "make" => parse_making(none, words)
     _ if verb_named(verb) is some(known) => parse_making(known, words)
-    "answer" | "door" | "open" | "greet" | "wait" | "z" => :answer_door
+    "answer" | "door" | "open" | "greet" => :unclear("“answer” alone lets the next guest in.")
+    "wait" | "z" => :unclear("To let time pass, name an evening or press Tab.")
     "memories" | "remember" | "todo" | "m" => :recall
     "ask" | "talk" | "examine" | "x" | "look" if guest_named(rest) is some(guest) => :ask(guest)
     "ask" | "talk" => :unclear("Name a guest, as in “ask Ada”.")
