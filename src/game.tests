@@ -517,3 +517,21 @@ test "“open the jam”, “greet Priya” and “wait” don't answer the door
   expect answer_to("{monday}, open the door, answer the doorbell", party: 7)
     .starts_with("Noor steps in")
 }
+
+test "“the present from Jun” is Jun's jam, and isn't for Jun" {
+  giving = "{two_gifts}, give Mabel the present from Jun"
+  expect answer_to(giving, party: 7) == answer_to("{two_gifts}, give Jun's jam to Mabel", party: 7)
+  expect answer_to(giving, party: 7).ends_with("when you ate Jun's jam. With your fingers!”")
+  expect played(giving, party: 7).story.arrived == [:priya, :mabel, :jun, :ada]
+  expect played(giving, party: 7).list(:pockets) == "Mabel's spoon and Jun's jam"
+}
+
+test "“from Mabel” never says who gets a thing" {
+  check_explains(
+    played(two_gifts, party: 7),
+    each("give the spoon from Mabel", "give Mabel the spoon to Jun"),
+    "To whom? Say “give” with a thing and one guest's name.",
+  )
+  expect answer_to("{two_gifts}, give Priya the present from Mabel", party: 7)
+    == "You find Priya in the parlour, and hand over Mabel's spoon."
+}
