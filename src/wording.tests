@@ -108,3 +108,56 @@ test "the door is answered just when that's all that the line asks" (seed: u32, 
       or tried.transcript.any(passage => passage.voice == :refusal)
   }
 }
+
+// A part-played party that everyone has come to, on an evening that's picked at random.
+fn with_both_gifts(seed: u32, edit rng: random.Rng) -> Game {
+  var game = part_played(seed, edit rng)
+  while game.story.at_the_door() is not none { game.enter("answer") }
+  after(game, pick(Evening.all, edit rng).name)
+}
+
+fn check_same(start: Game, line: Str, plain: Str) {
+  (game, model) = (after(start, line), after(start, plain))
+  said = start.transcript.size + 1
+  if game.transcript[said..] != model.transcript[said..] or game.story != model.story {
+    panic("“{line}” isn't read as “{plain}”")
+  }
+}
+
+test "a gift is the one that it's said to be from, and goes to the one guest that it's for" (
+  seed: u32,
+  luck: u32,
+) {
+  var rng = random.new(luck)
+  game = with_both_gifts(seed, edit rng)
+  for origin in game.story.memories {
+    :brought(gift) = origin.fact else continue
+    noun = pick([origin.form.noun, "present", "gift"], edit rng)
+    (name, plain) = ("{noun} from {origin.guest.title}", "{origin.guest.title}'s {noun}")
+    for verb in moving_verbs + making_verbs + words_in("examine look how history") {
+      check_same(game, dressed("{verb} {name}", edit rng), "{verb} {plain}")
+    }
+
+    for guest in Guest.all {
+      (give, to) = (pick(giving_verbs, edit rng), guest.title)
+      for line in ["{give} {to} {name}", "{give} {name} to {to}", "{give} to {to} {name}"] {
+        check_same(game, dressed(line, edit rng), "give {plain} to {to}")
+        for thing, life in after(game, line).story.week.things {
+          expect life == game.story.week.things[thing]
+            or (thing == gift and life.latest().owner == guest)
+        }
+      }
+
+      other = pick(Guest.all, edit rng).title
+      for line in [
+        "{give} {name}",
+        "{give} {noun} {pick(["of", "from old"], edit rng)} {to}",
+        "{give} {to} {name} to {other}",
+        "{give} {noun} to {to} {other}",
+        "{give} {to} and {other} {plain}",
+      ] {
+        check_only_advises(game, dressed(line, edit rng), "To whom?")
+      }
+    }
+  }
+}
