@@ -29,6 +29,8 @@
 12. A count on the top line never includes a memory that I haven't heard, or one that has come true.
 13. The counts are up to date after every command, on the same screen as its reply.
 14. The program ends, or I answer the door, only when I asked for just that.
+15. A line never acts on a different thing, guest or evening from the one that I named for it. If the
+    game can't tell, it does nothing and says what to type.
 
 ## Other rules
 - A memory is established once a guest has said it, or once you have lived it yourself. If an action
@@ -45,6 +47,8 @@
   door”, “bell” or “doorbell”. Any other line that begins with `answer`, `door`, `open` or `greet` does
   nothing, and says that “answer” lets the next guest in.
 - A line that begins with `wait` or `z` does nothing, and says to name an evening or press Tab.
+- “From Jun” or “of Jun” says whose gift a thing is, as “Jun's” does, and never who gets it. If a line
+  that gives then names no guest to get it, or more than one, it does nothing and asks.
 - Moving a thing on an earlier evening doesn't undo moving it on a later one. Take the wool on
   Friday, then leave it in the garden on Saturday, and on Friday it's still in your pockets.
 - A gift can stand in as a tool before it has arrived, since it has been in your pockets since

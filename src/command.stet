@@ -28,7 +28,6 @@ pub type Command =
   | unclear(Text)  // with what to tell the player
 
 const ignored = ["the", "a", "an", "please"]
-const fillers = ["some", "of", "from", "into", "out"]
 const separators = ascii_set_where(c => not c.is_letter() and not c.is_digit())
 
 table usual_word(word: Str) -> Str? {
@@ -49,14 +48,33 @@ table usual_word(word: Str) -> Str? {
 
 // The line's words in lower case, without articles or punctuation.
 pub fn words_of(line: Str) -> List<Text> {
-  line.lower_ascii()
+  typed = line.lower_ascii()
     .replace("’", "'")
     .replace("picture hook", "hook")  // It's scenery, though "picture" alone is the portrait.
     .words()
     .map(word => Text(word.trim_chars(ascii_set(".,!?;\""))))
     .map(word => Text(usual_word(word) else word))
-    .filter(word => not word.is_empty() and not ignored.has(word) and not fillers.has(word))
+    .filter(word => not word.is_empty() and not ignored.has(word))
+  without_fillers(typed)
 }
+
+// "From Jun" and "of Jun" become "jun's", so that Jun isn't taken for the one who gets the thing.
+fn without_fillers(typed: [Text]) -> List<Text> {
+  var words = List<Text>(), says_whose = false
+  for word in typed {
+    match word[..] {
+      "from" | "of" => says_whose = true
+      "some" | "into" | "out" => {}
+      else => words.push(if says_whose and is_guest(word) { "{word}'s" } else { word })
+    }
+
+    if word == "to" { says_whose = false }
+  }
+
+  words
+}
+
+fn is_guest(word: Str) -> Bool { Guest.from_name(word) is not none }
 
 // The same for a rule that must overlook no word. Fillers are kept, and any punctuation parts
 // words.
@@ -86,11 +104,12 @@ fn parse_destination(words: [Text]) -> Command? {
 
 const where_to = "Name a room (hall, parlour, kitchen, study, garden) or an evening (party, Monday, Wednesday, Friday)."
 
-// The words of an object's name, without the "up" of "pick up" or the "down" of "put down".
+// The words of an object's name, without the "up" of "pick up" or the "down" of "put down". Whose
+// it is comes first, since a reply may repeat the name.
 fn object_of(verb: Str, words: [Text]) -> Words {
   name = words.filter(word => word[..] is not "up" | "down")
   if name.is_empty() { fail Unclear { advice: "What do you want to {verb}?" } }
-  name
+  name.sorted_by(word => not word.ends_with("'s"))
 }
 
 table verb_named(word: Str) -> Verb? {
@@ -126,15 +145,12 @@ fn parse_dropping(words: [Text]) -> Command {
 
 // Takes both "give Ada the scarf" and "give the scarf to Ada".
 fn parse_giving(words: [Text]) -> Command {
-  for at in reverse 1..words.size {
-    guest = Guest.from_name(words[at]) else continue
-    rest = (words[1..at] + words[at + 1..]).filter(word => word[..] is not "to" | "back")
-    name = object_of(words[0], rest)
-    if means_all(name) { fail Unclear { advice: "Give one thing at a time." } }
-    return :give(name, guest)
-  }
-
-  fail Unclear { advice: "To whom? Say “give” with a thing and a guest's name." }
+  [guest] = words.filter_map(word => Guest.from_name(word))
+    else fail Unclear { advice: "To whom? Say “give” with a thing and one guest's name." }
+  rest = words[1..].filter(word => not is_guest(word) and word[..] is not "to" | "back")
+  name = object_of(words[0], rest)
+  if means_all(name) { fail Unclear { advice: "Give one thing at a time." } }
+  :give(name, guest)
 }
 
 const how_to_pencil = "In a hazy party, “pencil 4 friday” guesses that memory 4 was on Friday, and “pencil 4” rubs that out. Guess Monday, Wednesday or Friday."
