@@ -535,3 +535,15 @@ test "“from Mabel” never says who gets a thing" {
   expect answer_to("{two_gifts}, give Priya the present from Mabel", party: 7)
     == "You find Priya in the parlour, and hand over Mabel's spoon."
 }
+
+test "a guest's name alone isn't their gift" {
+  party = played(two_gifts, party: 7)
+  advice = "Name the thing, and not just a guest."
+  check_explains(party, "give Mabel to Priya", "What do you want to give? {advice}")
+  check_explains(party, "give Priya to the wool", "What do you want to give? {advice}")
+  check_explains(party, "drop Mabel", "What do you want to drop? {advice}")
+  monday = played("{two_gifts}, monday", party: 7)
+  check_explains(monday, "eat Jun", "What do you want to eat? {advice}")
+  expect answer_to("{two_gifts}, monday, eat the jam from Jun", party: 7)
+    .starts_with("You eat the jam")
+}
