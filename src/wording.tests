@@ -161,3 +161,27 @@ test "a gift is the one that it's said to be from, and goes to the one guest tha
     }
   }
 }
+
+test "nothing is moved, given or changed for just a guest's name" (seed: u32, luck: u32) {
+  var rng = random.new(luck)
+  game = with_both_gifts(seed, edit rng)
+  for guest in game.story.arrived.map(each => each.title) {
+    names = ["{guest}", "{guest}'s", "{guest}s", "from {guest}", "old {guest}"]
+    for verb in moving_verbs + making_verbs {
+      endings = match verb[..] {
+        "drop" | "put" | "leave" | "place" => ["", " in the hall"]
+        _ if making_verbs.has(verb) => ["", " with glue"]
+        else => ["", ""]
+      }
+
+      line = "{verb} {pick(names, edit rng)}{pick(endings, edit rng)}"
+      check_only_advises(game, dressed(line, edit rng), "What do you want to")
+    }
+
+    for other in game.story.arrived {
+      (give, name) = (pick(giving_verbs, edit rng), pick(names, edit rng))
+      check_only_advises(game, "{give} {name} to {other.title}", "What do you want to")
+      check_only_advises(game, "{give} {other.title} {name}", "What do you want to")
+    }
+  }
+}
