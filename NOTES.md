@@ -49,6 +49,8 @@
 - A line that begins with `wait` or `z` does nothing, and says to name an evening or press Tab.
 - “From Jun” or “of Jun” says whose gift a thing is, as “Jun's” does, and never who gets it. If a line
   that gives then names no guest to get it, or more than one, it does nothing and asks.
+- A line that would move, give or change something does nothing and asks if it has only “Jun” or “Jun's”
+  where the thing should be. “Jun's present” is enough.
 - Moving a thing on an earlier evening doesn't undo moving it on a later one. Take the wool on
   Friday, then leave it in the garden on Saturday, and on Friday it's still in your pockets.
 - A gift can stand in as a tool before it has arrived, since it has been in your pockets since

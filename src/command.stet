@@ -91,7 +91,7 @@ fn evening_named(word: Str) -> Evening? {
   Evening.all.first_where(evening => word.size >= 3 and evening.name.starts_with(word))
 }
 
-fn guest_named(words: [Text]) -> Guest? { words.filter_map(word => Guest.from_name(word)).first() }
+fn guests_named(words: [Text]) -> List<Guest> { words.filter_map(word => Guest.from_name(word)) }
 
 fn parse_destination(words: [Text]) -> Command? {
   for word in words {
@@ -112,6 +112,23 @@ fn object_of(verb: Str, words: [Text]) -> Words {
   name.sorted_by(word => not word.ends_with("'s"))
 }
 
+// "Jun" and "Jun's" can help to name a gift, but aren't enough for doing something to it.
+fn check_not_just_a_guest(verb: Str, name: [Text]) {
+  if name.any(word => mentions_guest(word))
+      and name.all(word => mentions_guest(word) or word[..] is "old" | "back") {
+    fail Unclear { advice: "What do you want to {verb}? Name the thing, and not just a guest." }
+  }
+}
+
+fn mentions_guest(word: Str) -> Bool { is_guest(word.trim_suffix("s").trim_suffix("'")) }
+
+// The name of what's to be moved, given or changed.
+fn target_of(verb: Str, words: [Text]) -> Words {
+  name = object_of(verb, words)
+  check_not_just_a_guest(verb, name)
+  name
+}
+
 table verb_named(word: Str) -> Verb? {
   "break"                     => :smash
   "glue" or "fix" or "repair" => :mend
@@ -124,7 +141,7 @@ table verb_named(word: Str) -> Verb? {
 // The tool is never in doubt, so "with the needles" is dropped.
 fn parse_making(verb: Verb?, words: [Text]) -> Command {
   end = words.find("with") else words.size
-  :make(verb, object_of(words[0], words[1..end]))
+  :make(verb, target_of(words[0], words[1..end]))
 }
 
 fn means_all(name: Words) -> Bool { name is ["all" | "everything"] }
@@ -138,17 +155,20 @@ fn dropping(take name: Words, room: Room?) -> Command {
 }
 
 fn parse_dropping(words: [Text]) -> Command {
-  at = words.find("in") else return dropping(object_of(words[0], words[1..]), none)
+  at = words.find("in") else return dropping(target_of(words[0], words[1..]), none)
   room = Room.from_name(words[words.size - 1]) else fail Unclear { advice: "In which room?" }
-  dropping(object_of(words[0], words[1..at]), room)
+  dropping(target_of(words[0], words[1..at]), room)
 }
+
+const to_whom = "To whom? Say “give” with a thing and one guest's name."
 
 // Takes both "give Ada the scarf" and "give the scarf to Ada".
 fn parse_giving(words: [Text]) -> Command {
-  [guest] = words.filter_map(word => Guest.from_name(word))
-    else fail Unclear { advice: "To whom? Say “give” with a thing and one guest's name." }
-  rest = words[1..].filter(word => not is_guest(word) and word[..] is not "to" | "back")
-  name = object_of(words[0], rest)
+  at = words.find_last_where(word => is_guest(word)) else fail Unclear { advice: to_whom }
+  if words.find("to") is some(to) { check_not_just_a_guest(words[0], words[1..to]) }
+  rest = (words[1..at] + words[at + 1..]).filter(word => word[..] is not "to" | "back")
+  name = target_of(words[0], rest)
+  [guest] = guests_named(words) else fail Unclear { advice: to_whom }
   if means_all(name) { fail Unclear { advice: "Give one thing at a time." } }
   :give(name, guest)
 }
@@ -200,8 +220,8 @@ fn parse_words(words: [Text]) -> Command {
   match verb[..] {
     "go" | "walk" | "enter" | "visit" | "travel" => parse_destination(rest) else :unclear(where_to)
     "n" | "s" | "e" | "w" | "north" | "south" | "east" | "west" => :unclear(where_to)
-    "take" | "get" => taking(object_of(verb, rest))
-    "pick" if rest.has("up") => taking(object_of("pick up", rest))
+    "take" | "get" => taking(target_of(verb, rest))
+    "pick" if rest.has("up") => taking(target_of("pick up", rest))
     "drop" | "put" | "leave" | "place" => parse_dropping(words)
     "give" | "hand" | "lend" | "offer" => parse_giving(words)
     "make" => parse_making(none, words)
@@ -209,7 +229,7 @@ fn parse_words(words: [Text]) -> Command {
     "answer" | "door" | "open" | "greet" => :unclear("“answer” alone lets the next guest in.")
     "wait" | "z" => :unclear("To let time pass, name an evening or press Tab.")
     "memories" | "remember" | "todo" | "m" => :recall
-    "ask" | "talk" | "examine" | "x" | "look" if guest_named(rest) is some(guest) => :ask(guest)
+    "ask" | "talk" | "examine" | "x" | "look" if guests_named(rest) is [guest, ..] => :ask(guest)
     "ask" | "talk" => :unclear("Name a guest, as in “ask Ada”.")
     "look" | "l" if rest is [] | ["around"] => :look
     "look" | "l" | "examine" | "x" | "how" | "use" => :examine(topic(words))
