@@ -547,3 +547,25 @@ test "a guest's name alone isn't their gift" {
   expect answer_to("{two_gifts}, monday, eat the jam from Jun", party: 7)
     .starts_with("You eat the jam")
 }
+
+const visit_first =
+  "A command is for tonight. Visit the evening first, and then type the command without it."
+
+test "a scarf that's to be knitted on Monday isn't knitted on Saturday" {
+  line = each(
+    "knit scarf with needles on monday",
+    "knit scarf on monday",
+    "knit scarf with needles on saturday",
+  )
+  check_explains(walkthrough.prepare(7).game, line, visit_first)
+  expect answer_to("{line}, monday, knit scarf with needles", party: 7)
+    .ends_with("knit until there's a scarf.")
+}
+
+test "naming the right evening in a hazy party isn't a slip" {
+  painting = "paint portrait with brush on monday"
+  check_explains(played("{all_in}, study", party: 7, is_hazy: true), painting, visit_first)
+  solution = walkthrough.prepare(7).commands[4..].join(", ")
+  expect hazy_answer_to("{all_in}, study, {painting}, {solution}")
+    .contains("You never put a foot wrong.")
+}
