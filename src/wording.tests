@@ -185,3 +185,52 @@ test "nothing is moved, given or changed for just a guest's name" (seed: u32, lu
     }
   }
 }
+
+const evening_phrases = words_in("sat Mon wed weds fri Saturday Wednesday tonight tomorrow later")
+  + [
+    "on Saturday", "on Monday", "on Wednesday", "on Friday", "at the party", "on Tuesday",
+    "(Monday)",
+    "on “Friday”", "on Mondays", "for Friday's visit", "next week", "another evening",
+  ]
+
+test "a line that would move, give or change something does nothing if it names an evening" (
+  seed: u32,
+  luck: u32,
+) {
+  var rng = random.new(luck)
+  walkthrough.Walkthrough { game: start, commands } = walkthrough.prepare(seed, rng.chance(0.5))
+  var game = copy start
+  for step in commands {
+    // The solution's own deeds would be done if the evening were overlooked.
+    if step.cut(' ') is (_, some(object)) {
+      verb = pick(giving_verbs + moving_verbs + making_verbs, edit rng)
+      for line in [step, "{step} with glue", "{verb} {object}", "take all", "drop all in hall"] {
+        for at in 0..=words_in(line).size {
+          var words = words_in(line)
+          words.insert(at, pick(evening_phrases, edit rng))
+          check_only_advises(game, dressed(words.join(" "), edit rng), "Visit the evening first")
+        }
+      }
+    }
+
+    game.enter(step)
+  }
+}
+
+test "a recipe with a tool can be typed just as “how” words it" (seed: u32) {
+  walkthrough.Walkthrough { game: start, commands } = walkthrough.prepare(seed)
+  var game = copy start
+  for step in commands {
+    if step.cut(' ') is (verb, some(object)) and making_verbs.has(verb) {
+      told = after(game, "how {object}").transcript[game.transcript.size + 1..]
+        .map(passage => passage.text)
+        .join("\n")
+      noun = object.words().last() else panic("a recipe has an object")
+      if told.cut_text(" {verb} {noun} with ").1 is some(rest) {
+        check_same(game, "{step} with {rest.cut('\n').0}", step)
+      }
+    }
+
+    game.enter(step)
+  }
+}
