@@ -51,6 +51,9 @@
   that gives then names no guest to get it, or more than one, it does nothing and asks.
 - A line that would move, give or change something does nothing and asks if it has only “Jun” or “Jun's”
   where the thing should be. “Jun's present” is enough.
+- Such a line also does nothing if it names an evening anywhere, even tonight's. It says to visit the
+  evening first, and then type the command without it. “Tuesday”, “tonight”, “later” and the like count
+  as evenings, but a recipe's closing “wait 1 evening” doesn't.
 - Moving a thing on an earlier evening doesn't undo moving it on a later one. Take the wool on
   Friday, then leave it in the garden on Saturday, and on Friday it's still in your pockets.
 - A gift can stand in as a tool before it has arrived, since it has been in your pockets since

@@ -91,6 +91,26 @@ fn evening_named(word: Str) -> Evening? {
   Evening.all.first_where(evening => word.size >= 3 and evening.name.starts_with(word))
 }
 
+// Ways to say when, besides the names that take you to an evening.
+const other_times = [
+  "sunday", "tuesday", "tue", "thursday", "thu", "thur", "tonight", "today",
+  "tomorrow", "yesterday", "earlier", "later", "evening", "night", "day", "week", "weekend",
+]
+
+fn names_an_evening(words: [Text]) -> Bool {
+  // That's how a recipe ends, and it doesn't say when to begin.
+  end = if words.last_items(3) is ["wait", _, "evening" | "evenings"] {
+    words.size - 1
+  } else {
+    words.size
+  }
+
+  words[..end].any(word => {
+    singular = word.trim_suffix("s")
+    evening_named(singular) is not none or other_times.has(singular)
+  })
+}
+
 fn guests_named(words: [Text]) -> List<Guest> { words.filter_map(word => Guest.from_name(word)) }
 
 fn parse_destination(words: [Text]) -> Command? {
@@ -210,22 +230,28 @@ pub fn parse(line: Str) -> Command {
     ["answer" | "door"] => :answer_door
     ["answer" | "open", "door" | "bell" | "doorbell"] => :answer_door
     ["answer" | "open", "front", "door"] => :answer_door
-    else => parse_words(words_of(line)) catch e { :unclear(e.advice) }
+    else => parse_sentence(line) catch e { :unclear(e.advice) }
   }
 }
 
-fn parse_words(words: [Text]) -> Command {
+const taking_verbs = ["take", "get"]
+const dropping_verbs = ["drop", "put", "leave", "place"]
+const giving_verbs = ["give", "hand", "lend", "offer"]
+
+// Whether the word is a verb that moves, gives or changes something.
+fn is_action(word: Str) -> Bool {
+  taking_verbs.has(word)
+    or dropping_verbs.has(word)
+    or giving_verbs.has(word)
+    or word == "make"
+    or verb_named(word) is not none
+}
+
+fn parse_sentence(line: Str) -> Command {
+  words = words_of(line)
   verb = words.first() else return :look
   rest = words[1..]
   match verb[..] {
-    "go" | "walk" | "enter" | "visit" | "travel" => parse_destination(rest) else :unclear(where_to)
-    "n" | "s" | "e" | "w" | "north" | "south" | "east" | "west" => :unclear(where_to)
-    "take" | "get" => taking(target_of(verb, rest))
-    "pick" if rest.has("up") => taking(target_of("pick up", rest))
-    "drop" | "put" | "leave" | "place" => parse_dropping(words)
-    "give" | "hand" | "lend" | "offer" => parse_giving(words)
-    "make" => parse_making(none, words)
-    _ if verb_named(verb) is some(known) => parse_making(known, words)
     "answer" | "door" | "open" | "greet" => :unclear("“answer” alone lets the next guest in.")
     "wait" | "z" => :unclear("To let time pass, name an evening or press Tab.")
     "memories" | "remember" | "todo" | "m" => :recall
@@ -239,6 +265,18 @@ fn parse_words(words: [Text]) -> Command {
     "hint" => :hint
     "help" => :help
     "quit" | "exit" => :unclear("“quit” alone leaves the game. To walk to a room, name it.")
+    // This has to come before whatever moves you or a thing, as “Monday, knit scarf” would.
+    _ if words.any(word => is_action(word)) and names_an_evening(every_word(line)) => :unclear(
+      "A command is for tonight. Visit the evening first, and then type the command without it."
+    )
+    "go" | "walk" | "enter" | "visit" | "travel" => parse_destination(rest) else :unclear(where_to)
+    "n" | "s" | "e" | "w" | "north" | "south" | "east" | "west" => :unclear(where_to)
+    _ if taking_verbs.has(verb) => taking(target_of(verb, rest))
+    "pick" if rest.has("up") => taking(target_of("pick up", rest))
+    _ if dropping_verbs.has(verb) => parse_dropping(words)
+    _ if giving_verbs.has(verb) => parse_giving(words)
+    "make" => parse_making(none, words)
+    _ if verb_named(verb) is some(known) => parse_making(known, words)
     else =>
       parse_destination(words[..1]) else :unclear("You don't know how to “{verb}”. Try “help”.")
   }

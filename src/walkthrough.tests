@@ -390,11 +390,13 @@ test "a stray word beside a thing's name gets a question about that thing, and c
       name = if rng.chance(0.5) { "{form.noun} {stray}" } else { "{stray} {form.noun}" }
       noun = form.noun.words().last() else panic("every form has a noun")
       for verb in ["how", "history", "take", "drop", "give Ada", "make", "eat"] {
-        check_only_says(
-          game,
-          "{verb} {name}",
-          "Do you mean the {noun}? Name just one thing, with no other words.",
-        )
+        advice = if stray == "on Monday" and verb is not "how" | "history" {
+          "A command is for tonight. Visit the evening first, and then type the command without it."
+        } else {
+          "Do you mean the {noun}? Name just one thing, with no other words."
+        }
+
+        check_only_says(game, "{verb} {name}", advice)
       }
     }
   }
