@@ -569,3 +569,16 @@ test "naming the right evening in a hazy party isn't a slip" {
   expect hazy_answer_to("{all_in}, study, {painting}, {solution}")
     .contains("You never put a foot wrong.")
 }
+
+test "a line with two evenings or rooms in it asks for one" {
+  game = walkthrough.prepare(7).game
+  for line in ["go from monday to friday", "study on monday", "go from the garden to the hall"] {
+    check_explains(game, line, "Name just one room, or one evening.")
+  }
+
+  check_explains(
+    game,
+    "leave wool in study and needles in garden",
+    "Name just one thing, and one room to leave it in.",
+  )
+}
