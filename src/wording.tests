@@ -234,3 +234,20 @@ test "a recipe with a tool can be typed just as “how” words it" (seed: u32) 
     game.enter(step)
   }
 }
+
+test "you and your things go to the one room or evening that's named, or else nowhere" (luck: u32) {
+  var rng = random.new(luck)
+  game = after(walkthrough.prepare(7).game, "take all")
+  places = Room.all.map(room => room.name) + Evening.all.map(evening => evening.name)
+  for place in places {
+    go = pick(["", "go to", "walk back to", "enter", "visit", "travel to"], edit rng)
+    check_same(game, dressed("{go} {place}", edit rng), place)
+    check_same(game, "{go} {place} {pick(["again", "evening", place], edit rng)}", place)
+    for other in places.filter(each => each != place) + ["tuesday"] {
+      both = "{place} {pick(["", "to", "on", "from", "and needles in"], edit rng)} {other}"
+      check_only_advises(game, dressed("{go} {both}", edit rng), "Name just one")
+      advice = if both.contains("day") { "Visit the evening first" } else { "Name just one" }
+      check_only_advises(game, "leave {pick(["wool", "all"], edit rng)} in {both}", advice)
+    }
+  }
+}
