@@ -54,6 +54,8 @@
 - Such a line also does nothing if it names an evening anywhere, even tonight's. It says to visit the
   evening first, and then type the command without it. “Tuesday”, “tonight”, “later” and the like count
   as evenings, but a recipe's closing “wait 1 evening” doesn't.
+- Going somewhere takes one room or one evening, and leaving a thing takes one room. A line with more,
+  such as “study on monday”, does nothing and asks for one.
 - Moving a thing on an earlier evening doesn't undo moving it on a later one. Take the wool on
   Friday, then leave it in the garden on Saturday, and on Friday it's still in your pockets.
 - A gift can stand in as a tool before it has arrived, since it has been in your pockets since

@@ -113,16 +113,26 @@ fn names_an_evening(words: [Text]) -> Bool {
 
 fn guests_named(words: [Text]) -> List<Guest> { words.filter_map(word => Guest.from_name(word)) }
 
-fn parse_destination(words: [Text]) -> Command? {
-  for word in words {
-    if evening_named(word) is some(evening) { return :travel(evening) }
-    if Room.from_name(word) is some(room) { return :walk(room) }
-  }
-
-  none
+fn destination_named(word: Str) -> Command? {
+  if evening_named(word) is some(evening) { return :travel(evening) }
+  :walk(try Room.from_name(word))
 }
 
 const where_to = "Name a room (hall, parlour, kitchen, study, garden) or an evening (party, Monday, Wednesday, Friday)."
+
+fn parse_going(words: [Text]) -> Command {
+  destination = words.filter_map(word => destination_named(word)).first()
+    else fail Unclear { advice: where_to }
+  others = every_word(words.join(" ")).filter(word => {
+    destination_named(word) != destination and word[..] is not "evening" | "night" | "tonight"
+  })
+
+  if names_an_evening(others) or others.any(word => Room.from_name(word) is not none) {
+    fail Unclear { advice: "Name just one room, or one evening." }
+  }
+
+  destination
+}
 
 // The words of an object's name, without the "up" of "pick up" or the "down" of "put down". Whose
 // it is comes first, since a reply may repeat the name.
@@ -177,6 +187,10 @@ fn dropping(take name: Words, room: Room?) -> Command {
 fn parse_dropping(words: [Text]) -> Command {
   at = words.find("in") else return dropping(target_of(words[0], words[1..]), none)
   room = Room.from_name(words[words.size - 1]) else fail Unclear { advice: "In which room?" }
+  if words[at..].any(word => Room.from_name(word) is some(other) and other != room) {
+    fail Unclear { advice: "Name just one thing, and one room to leave it in." }
+  }
+
   dropping(target_of(words[0], words[1..at]), room)
 }
 
@@ -269,7 +283,8 @@ fn parse_sentence(line: Str) -> Command {
     _ if words.any(word => is_action(word)) and names_an_evening(every_word(line)) => :unclear(
       "A command is for tonight. Visit the evening first, and then type the command without it."
     )
-    "go" | "walk" | "enter" | "visit" | "travel" => parse_destination(rest) else :unclear(where_to)
+    "go" | "walk" | "enter" | "visit" | "travel" => parse_going(rest)
+    _ if destination_named(verb) is not none => parse_going(words)
     "n" | "s" | "e" | "w" | "north" | "south" | "east" | "west" => :unclear(where_to)
     _ if taking_verbs.has(verb) => taking(target_of(verb, rest))
     "pick" if rest.has("up") => taking(target_of("pick up", rest))
@@ -277,7 +292,6 @@ fn parse_sentence(line: Str) -> Command {
     _ if giving_verbs.has(verb) => parse_giving(words)
     "make" => parse_making(none, words)
     _ if verb_named(verb) is some(known) => parse_making(known, words)
-    else =>
-      parse_destination(words[..1]) else :unclear("You don't know how to “{verb}”. Try “help”.")
+    else => :unclear("You don't know how to “{verb}”. Try “help”.")
   }
 }
