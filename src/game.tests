@@ -582,3 +582,22 @@ test "a line with two evenings or rooms in it asks for one" {
     "Name just one thing, and one room to leave it in.",
   )
 }
+
+test "a recipe isn't done with other things than those that are named after “with”" {
+  check_explains(
+    played("answer, hall", party: 7),
+    each("bake cake with plums", "bake cake with the penknife", "bake cake with new spoon"),
+    "That would use the flour and Mabel's spoon. If you mean that, type “bake cake”.",
+  )
+  means = each("flour and spoon", "the spoon from Mabel", "my wooden spoon", "care", "Priya")
+  expect answer_to("answer, hall, bake cake with {means}", party: 7).starts_with("You beat")
+  expect answer_to("{two_gifts}, monday, eat jam with spoon", party: 7).starts_with("You eat")
+}
+
+test "“the runny jam” isn't Jun's, which has set" {
+  check_explains(
+    played("{two_gifts}, hall, boil jam, drop new jam, study", party: 7),
+    "eat runny jam",
+    "That would use Jun's jam. If you mean that, type “eat old jam”.",
+  )
+}
