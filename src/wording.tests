@@ -1,10 +1,13 @@
 // A line does what its words ask, or else nothing. These tests build lines from parts whose meaning
 // they know, and judge the game by what becomes of it, so they share nothing with the parser.
 import random
-import ./forms { Form, Verb }
+import ./forms { Form, Recipe, Verb }
 import ./game { Game }
 import ./house { Evening, Guest, Room }
 import ./meddler { meddle }
+import ./names
+import ./samples { week_of }
+import ./story { Story }
 import ./walkthrough
 
 fn words_in(text: Str) -> List<Text> { text.words().map(word => Text(word)) }
@@ -166,7 +169,7 @@ test "nothing is moved, given or changed for just a guest's name" (seed: u32, lu
   var rng = random.new(luck)
   game = with_both_gifts(seed, edit rng)
   for guest in game.story.arrived.map(each => each.title) {
-    names = ["{guest}", "{guest}'s", "{guest}s", "from {guest}", "old {guest}"]
+    spellings = ["{guest}", "{guest}'s", "{guest}s", "from {guest}", "old {guest}"]
     for verb in moving_verbs + making_verbs {
       endings = match verb[..] {
         "drop" | "put" | "leave" | "place" => ["", " in the hall"]
@@ -174,12 +177,12 @@ test "nothing is moved, given or changed for just a guest's name" (seed: u32, lu
         else => ["", ""]
       }
 
-      line = "{verb} {pick(names, edit rng)}{pick(endings, edit rng)}"
+      line = "{verb} {pick(spellings, edit rng)}{pick(endings, edit rng)}"
       check_only_advises(game, dressed(line, edit rng), "What do you want to")
     }
 
     for other in game.story.arrived {
-      (give, name) = (pick(giving_verbs, edit rng), pick(names, edit rng))
+      (give, name) = (pick(giving_verbs, edit rng), pick(spellings, edit rng))
       check_only_advises(game, "{give} {name} to {other.title}", "What do you want to")
       check_only_advises(game, "{give} {other.title} {name}", "What do you want to")
     }
@@ -250,4 +253,51 @@ test "you and your things go to the one room or evening that's named, or else no
       check_only_advises(game, "leave {pick(["wool", "all"], edit rng)} in {both}", advice)
     }
   }
+}
+
+test "a recipe uses the things that are named for it, or none" (seed: u32, luck: u32) {
+  var rng = random.new(luck)
+  walkthrough.Walkthrough { game: start, commands } = walkthrough.prepare(seed)
+  var game = copy start
+  for step in commands {
+    things = copy game.story.week.things
+    if step.cut(' ') is (verb, some(_)) and making_verbs.has(verb) {
+      done = after(game, step).story.week.things
+      made = game.story.week.ids().first_where(id => done[id] != things[id])
+        else panic("“{step}” did nothing")
+      form = done[made].latest().form
+      for thing, life in things {
+        named = life.stage_on(game.evening).form
+        name = names.name_on(game.story, thing, game.evening)
+
+        // “The teapot” may just as well be the gift that's being worked on.
+        is_namesake = name.starts_with("the ")
+          and "{form.noun} {form.recipe().source.noun}".words().has(named.short_noun())
+        if thing == made {
+          check_same(game, "{step} with {name}", step)
+        } else if named != form.tool()
+            and not is_namesake
+            and (named.kind != :tool or form.tool() is not none) {
+          check_only_advises(game, dressed("{step} with {name}", edit rng), "type “{step}”")
+        }
+      }
+    }
+
+    game.enter(step)
+  }
+}
+
+test "what's done to a thing by its name isn't done to its twin in another form" {
+  form =
+    each(Form.all.filter(made => made.source() is not none and not made.recipe().verb.is_craft))
+  Recipe { verb, source, .. } = form.recipe()
+  week = week_of([source, form, :trowel, :glue])
+  game = after(Game.new(Story.new(week, []) else panic("there's nothing to finish")), "study")
+
+  // Only the fired teapot's name fits what it was before, too.
+  if form == :teapot {
+    return check_same(game, "fire teapot", "fire unfired teapot")
+  }
+
+  check_only_advises(game, "{verb.name} {form.noun}", "That would use the {source.noun}")
 }
