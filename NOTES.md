@@ -56,6 +56,9 @@
   as evenings, but a recipe's closing “wait 1 evening” doesn't.
 - Going somewhere takes one room or one evening, and leaving a thing takes one room. A line with more,
   such as “study on monday”, does nothing and asks for one.
+- A thing that's named after “with” has to be the recipe's own material, or its tool and within reach. Any
+  tool within reach will do if it needs none. Otherwise the line does nothing, and says what would be
+  used and what to type. So does “eat crumbs”, when that would eat another cake.
 - Moving a thing on an earlier evening doesn't undo moving it on a later one. Take the wool on
   Friday, then leave it in the garden on Saturday, and on Friday it's still in your pockets.
 - A gift can stand in as a tool before it has arrived, since it has been in your pockets since

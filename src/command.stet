@@ -13,7 +13,7 @@ pub type Command =
   | drop(Words, Room?)
   | drop_all(Room?)
   | give(Words, Guest)
-  | make(Verb?, Words)  // "make" itself has no verb.
+  | make(Verb?, Words, List<Text>)  // "make" itself has no verb. The list is what follows "with".
   | answer_door
   | examine(Words)
   | history(Words)
@@ -168,10 +168,9 @@ table verb_named(word: Str) -> Verb? {
   else                        => Verb.from_name(word)
 }
 
-// The tool is never in doubt, so "with the needles" is dropped.
 fn parse_making(verb: Verb?, words: [Text]) -> Command {
-  end = words.find("with") else words.size
-  :make(verb, target_of(words[0], words[1..end]))
+  at = words.find("with") else return :make(verb, target_of(words[0], words[1..]), [])
+  :make(verb, target_of(words[0], words[1..at]), words[at + 1..])
 }
 
 fn means_all(name: Words) -> Bool { name is ["all" | "everything"] }

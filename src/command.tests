@@ -21,9 +21,10 @@ test "objects are named by their usual words" {
 }
 
 test "a recipe's verb has synonyms, and its tool can be left out" {
-  expect parse(each("mend vase", "glue the vase", "fix vase with glue")) == :make(:mend, ["vase"])
-  expect parse("make a scarf out of the wool") == :make(none, ["scarf", "wool"])
-  expect parse("pick flowers") == :make(:pick, ["tulips"])
+  expect parse(each("mend vase", "glue the vase")) == :make(:mend, ["vase"], [])
+  expect parse("fix vase with glue") == :make(:mend, ["vase"], ["glue"])
+  expect parse("make a scarf out of the wool") == :make(none, ["scarf", "wool"], [])
+  expect parse("pick flowers") == :make(:pick, ["tulips"], [])
   expect parse("knit with needles") == :unclear("What do you want to knit?")
 }
 

@@ -15,13 +15,15 @@ fn suits(verb: Verb?, words: [Text], form: Form) -> Bool {
   is_constructive and words.any(word => form.noun.words().has(word))
 }
 
+fn recipe_nouns(form: Form) -> Text { "{nouns_of(form)} {nouns_of(form.recipe().source)}" }
+
 // Every job that the command could mean, on any evening.
 pub fn jobs_named(story: Story, verb: Verb?, words: [Text]) -> List<Job> {
   var jobs = List<Job>()
   for thing, life in story.week.things {
     for form in life.stages[0].form.descendants() {
       if not suits(verb, words, form) { continue }
-      nouns = "{nouns_of(form)} {nouns_of(form.recipe().source)}"
+      nouns = recipe_nouns(form)
       if names.could_mean(story, words, thing, nouns) { jobs.push(Job { thing, form }) }
     }
   }
@@ -32,6 +34,35 @@ pub fn jobs_named(story: Story, verb: Verb?, words: [Text]) -> List<Job> {
 // Whether the object is in the form that the recipe starts from.
 pub fn Job.is_next(self, story: Story, evening: Evening) -> Bool {
   story.week.things[@thing].stage_on(evening).form == @form.source()
+}
+
+// Whether the words name some other object tonight, as "the crumbs" do when the job is to eat a
+// cake. A craft is named by what it makes, so there they can't.
+pub fn Job.mistakes_object(
+  self,
+  story: Story,
+  evening: Evening,
+  verb: Verb?,
+  words: [Text],
+) -> Bool {
+  if verb?.is_craft else true { return false }
+  named = names.matches(story, words, evening)
+  not named.is_empty() and not named.has(@thing)
+}
+
+// Whether a phrase after "with" names anything but the job's own object and these tools.
+pub fn Job.mistakes_means(self, story: Story, tools: [ThingId], phrase: [Text]) -> Bool {
+  nouns = phrase.filter(word => names.is_noun(word))
+  if nouns.is_empty() { return false }
+
+  used = tools.map(tool => (tool, nouns_of(story.week.things[tool].latest().form)))
+    + [(@thing, recipe_nouns(@form))]
+  named =
+    used.filter(((thing, own)) => nouns.any(noun => names.would_name(story, [noun], thing, own)))
+  which = phrase.filter(word => word[..] is "old" | "new" or word.ends_with("'s"))
+  not (nouns + which).all(
+    word => named.any(((thing, own)) => names.would_name(story, [word], thing, own))
+  )
 }
 
 pub table telling(form: Form) -> Str {

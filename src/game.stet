@@ -190,7 +190,7 @@ fn Game.obey(edit self, order: Command) {
     :drop(words, some(room)) => @drop(@find(words, @within_reach()), room)
     :drop_all(room) => @drop_all(room else @room)
     :give(words, guest) => @give(@find(words, @within_reach()), guest)
-    :make(verb, words) => @make(@choose_job(verb, words))
+    :make(verb, words, means) => @make(verb, words, means)
     :answer_door => @greet()
     :examine(words) => for thing in @subjects(words) {
       @say(:narrator, journal.prospects(@story, thing, @evening).join("\n"))
@@ -488,8 +488,10 @@ fn Game.lacking(self, source: Form, things: [ThingId]) -> Advice {
   Advice { text: "{need}, and all you have is {series(yours.map(thing => @name(thing)))}." }
 }
 
-fn Game.make(edit self, job: Job) {
+fn Game.make(edit self, verb: Verb?, words: Words, means: [Text]) {
+  job = @choose_job(verb, words)
   if job.form.tool() is some(tool) { @check_tool(tool) }
+  @check_is_meant(job, verb, words, means)
   wait = match job.form.wait {
     0 => ""
     1 => " Give {it_or_them(job.form)} an evening."
@@ -509,6 +511,27 @@ fn Game.check_tool(self, tool: Form) {
   if tools.any(thing => @is_at(thing, @within_reach())) { return }
   nearest = tools.first() else fail Advice { text: prose.no_tool(tool, @evening) }
   fail Advice { text: "You need the {tool.noun} for that. {@where_is(nearest)}" }
+}
+
+// Fails if the line names other things than those that the job would use.
+fn Game.check_is_meant(self, job: Job, verb: Verb?, words: Words, means: [Text]) {
+  // A recipe that needs no tool doesn't mind one, as in "eat the jam with the spoon".
+  needed = job.form.tool()
+  tools = Form.all
+    .filter(form => form.kind == :tool and (needed is none or needed == form))
+    .flat_map(form => @story.tools_on(@evening, form))
+    .filter(tool => @is_at(tool, @within_reach()))
+  is_mistaken = job.mistakes_object(@story, @evening, verb, words)
+    or means
+      .split_where(word => word == "and")
+      .any(phrase => job.mistakes_means(@story, tools, phrase))
+  if not is_mistaken { return }
+
+  tool = if needed is none { "" } else { " and {@name(tools[0])}" }
+  act = Act { evening: @evening, thing: job.thing, change: :deed(:make(job.form)) }
+  fail Advice {
+    text: "That would use {@name(job.thing)}{tool}. If you mean that, type “{guide.final_command(@story, act)}”.",
+  }
 }
 
 // Makes the change if the story allows it, walking to the room where it's done, and says how it

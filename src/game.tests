@@ -596,7 +596,7 @@ test "a recipe isn't done with other things than those that are named after “w
 
 test "“the runny jam” isn't Jun's, which has set" {
   check_explains(
-    played("{two_gifts}, hall, boil jam, drop new jam, study", party: 7),
+    played("{two_gifts}, kitchen, boil jam, drop new jam, study", party: 7),
     "eat runny jam",
     "That would use Jun's jam. If you mean that, type “eat old jam”.",
   )

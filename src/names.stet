@@ -72,6 +72,12 @@ fn qualifiers(story: Story, thing: ThingId) -> Text {
 
 pub fn nouns_of(form: Form) -> Text { "{form.noun} {form.unripe_noun}" }
 
+// Whether a thing's name can end with the word.
+pub fn is_noun(word: Str) -> Bool {
+  word is "gift" | "present"
+    or Form.all.any(form => form.short_noun() == word or form.unripe_noun.ends_with(" {word}"))
+}
+
 // Whether each of the words is in the phrase.
 fn fits(words: [Text], phrase: Str) -> Bool { words.all(word => phrase.words().has(word)) }
 
