@@ -237,6 +237,13 @@ fn topic(question: [Text]) -> Words {
 type Unclear { advice: Text }
 
 pub fn parse(line: Str) -> Command {
+  claim (result == :quit) == (every_word(line) is ["quit" | "exit"])
+  claim if result == :answer_door {
+    every word in every_word(line) {
+      word[..] is "answer" | "open" | "front" | "door" | "bell" | "doorbell"
+    }
+  }
+
   // Leaving and answering the door can't be undone, so each has to be all that the line says.
   match every_word(line) {
     ["quit" | "exit"] => :quit

@@ -111,6 +111,15 @@ pub fn Game.enter(edit self, line: Str) {
     @has_only_spoken_since(old self)
   }
 
+  // You leave or answer the door only by asking to, and a line that's unclear does nothing.
+  claim @has_quit == (old @has_quit or command.parse(line) == :quit)
+  claim if Game.answer_door called { command.parse(line) == :answer_door }
+  claim if command.parse(line) is :unclear(_) {
+    @has_only_spoken_since(old self)
+      and @story.arrived == old @story.arrived
+      and @tally == old @tally
+  }
+
   // The end has been told, once, just when the story is happy. One with no memories never ends.
   claim @transcript.count_of(the_end)
     == if @story.is_happy() and not @story.memories.is_empty() { 1 } else { 0 }
