@@ -76,8 +76,8 @@ fn without_fillers(typed: [Text]) -> List<Text> {
 
 fn is_guest(word: Str) -> Bool { Guest.from_name(word) is not none }
 
-// The same for a rule that must overlook no word. Fillers are kept, and any punctuation parts
-// words.
+// The line's words, for a rule that must overlook none. Unlike `words_of`, it keeps the fillers,
+// and splits at any punctuation.
 fn every_word(line: Str) -> List<Text> {
   var text = line.lower_ascii()
   for mark in ["‘", "’", "“", "”", "…", "–", "—"] { text = text.replace(mark, " ") }
@@ -98,7 +98,7 @@ const other_times = [
 ]
 
 fn names_an_evening(words: [Text]) -> Bool {
-  // That's how a recipe ends, and it doesn't say when to begin.
+  // A recipe's closing "wait 1 evening" doesn't say when to begin.
   end = if words.last_items(3) is ["wait", _, "evening" | "evenings"] {
     words.size - 1
   } else {
@@ -198,6 +198,8 @@ const to_whom = "To whom? Say “give” with a thing and one guest's name."
 // Takes both "give Ada the scarf" and "give the scarf to Ada".
 fn parse_giving(words: [Text]) -> Command {
   at = words.find_last_where(word => is_guest(word)) else fail Unclear { advice: to_whom }
+
+  // In "give Ada to the scarf", Ada is where the thing should be.
   if words.find("to") is some(to) { check_not_just_a_guest(words[0], words[1..to]) }
   rest = (words[1..at] + words[at + 1..]).filter(word => word[..] is not "to" | "back")
   name = target_of(words[0], rest)

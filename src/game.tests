@@ -570,6 +570,14 @@ test "naming the right evening in a hazy party isn't a slip" {
     .contains("You never put a foot wrong.")
 }
 
+test "every command in “help” is understood" {
+  for help in help_lines[..] + [pencil_help] {
+    for line in help.cut_text(" – ").0.trim_suffix("…").split(',') {
+      expect command.parse(line) is not :unclear(_)
+    }
+  }
+}
+
 test "a line with two evenings or rooms in it asks for one" {
   game = walkthrough.prepare(7).game
   for line in ["go from monday to friday", "study on monday", "go from the garden to the hall"] {

@@ -57,7 +57,8 @@ fn after(start: Game, line: Str) -> Game {
   game
 }
 
-// The line changes nothing, and just gets advice that has these words in it.
+// The line changes nothing, and just gets advice that has these words in it. It panics where an
+// `expect` wouldn't say which line was drawn.
 fn check_only_advises(start: Game, line: Str, advice: Str) {
   game = after(start, line)
   said = game.transcript[start.transcript.size + 1..]
@@ -67,9 +68,8 @@ fn check_only_advises(start: Game, line: Str, advice: Str) {
     panic("“{line}” did something: {reply}")
   }
 
-  if not (said is [only] and only.voice == :aside and reply.contains(advice)) {
-    panic("“{line}” got the wrong advice: {reply}")
-  }
+  if not reply.contains(advice) { panic("“{line}” got the wrong advice: {reply}") }
+  expect said is [only] and only.voice == :aside
 }
 
 test "the game ends just when that's all that the line asks" (seed: u32, luck: u32) {
@@ -122,9 +122,11 @@ fn with_both_gifts(seed: u32, edit rng: random.Rng) -> Game {
 fn check_same(start: Game, line: Str, plain: Str) {
   (game, model) = (after(start, line), after(start, plain))
   said = start.transcript.size + 1
-  if game.transcript[said..] != model.transcript[said..] or game.story != model.story {
+  if game.transcript[said..] != model.transcript[said..] {
     panic("“{line}” isn't read as “{plain}”")
   }
+
+  expect game.story == model.story and game.position() == model.position()
 }
 
 test "a gift is the one that it's said to be from, and goes to the one guest that it's for" (
