@@ -1,10 +1,7 @@
 # Notes
 
 ## Open questions about the spec
-- **What should the top line count in a hazy party?** The ticket counts every memory that's been
-  heard under its evening, and doesn't mention hazy parties. There that would give evenings away,
-  against rule 11, so we keep the rule and count only the scarf. The alternatives are to count your
-  guesses too, though a guess is meant to change only the pane, or to show no counts at all.
+None.
 
 ## Rules that must always hold
 1. Every party can be finished, by the commands that it was built from.
@@ -31,6 +28,7 @@
 14. The program ends, or I answer the door, only when I asked for just that.
 15. A line never acts on a different thing, guest or evening from the one that I named for it. If the
     game can't tell, it does nothing and says what to type.
+16. Every command in a hint, a solution or `help` works.
 
 ## Other rules
 - A memory is established once a guest has said it, or once you have lived it yourself. If an action
@@ -62,7 +60,7 @@
 - Moving a thing on an earlier evening doesn't undo moving it on a later one. Take the wool on
   Friday, then leave it in the garden on Saturday, and on Friday it's still in your pockets.
 - A gift can stand in as a tool before it has arrived, since it has been in your pockets since
-  Saturday once you answer the door.
+  Saturday once you answer the door. That lets nobody in.
 - A party has five guests and two gifts, one of which is a tool. You choose when to answer the door,
   and doing so from a later evening takes you back to the party.
 - An action happens after everything else that you've done on that evening.
@@ -95,7 +93,8 @@
   Saturday never has a count.
 - A count has its label's colour and highlight, and is the same whichever evening you're visiting. At
   80 by 24 the whole top line can be read, including the party's number.
-- A party's number is from 0 to 4,294,967,295. Nothing is saved.
+- A party's number is from 0 to 4,294,967,295. Nothing is saved, and leaving prints nothing.
+- A question is answered by typing the whole command again. Pasted lines are one command.
 
 In a hazy party:
 - The house, guests, memories, solution and accepted actions are those of the plain party with that
@@ -119,4 +118,5 @@ In a hazy party:
 - A guess changes only the pane, and gets the same reply whether it's right or wrong. It can't be
   Saturday, or be for a number not yet heard, the scarf or a memory that's true.
 - A slip is a command that's refused with a guest's memory quoted. One that only quotes your own
-  isn't. A “take all” that's refused for several things is one slip. A hint is any use of `hint`.
+  isn't. A “take all” that's refused for several things is one slip. A slip counts even when guests
+  had to come in for it. A hint is any use of `hint`.

@@ -1,4 +1,6 @@
 # Reviews
+Only the second review's bugs 5, 6 and 7 are still open. The others are fixed, and the owner's answers
+to both reviews' questions are rules in NOTES.md.
 
 ## 2027-01-07, at 4532257
 Two bugs, both in how a typed line is read. None was found in the story's rules, the clues, the hints
