@@ -35,6 +35,15 @@ test "what you pick up is in your pockets on later evenings, and not on earlier 
   expect answer_to("mon, study, take wool, party, pockets") == "You have nothing in your pockets."
 }
 
+test "things, rooms and your pockets have other names too" {
+  expect answer_to("take yarn", party: 7) == "You take the wool."
+  expect played("take yarn, outside", party: 7).room == :garden
+  back = "take yarn, outside, lounge"
+  expect played(back, party: 7).room == :parlour
+  expect answer_to("{back}, {each("i", "inventory")}", party: 7) == "You have the wool."
+  expect answer_to("{back}, study, take paintbrush", party: 7) == "You take the brush."
+}
+
 test "what you leave in a room is there on later evenings" {
   expect answer_to("study, take all, hall, drop wool, wed, look")
     .ends_with("You can see the wool. Jun is here.")
@@ -120,6 +129,11 @@ test "guests call round on the evenings that they remember" {
 
 test "only the memories that you've heard can be recalled" {
   expect answer_to("memories").lines().size == 1 and answer_to("answer, memories").lines().size == 3
+}
+
+test "“ask” needs a guest, and “memories” has other names" {
+  expect answer_to(each("ask", "talk"), party: 7) == "Name a guest, as in “ask Ada”."
+  expect answer_to(each("m", "todo", "remember"), party: 7) == answer_to("memories", party: 7)
 }
 
 test "making something takes you to its room, and leaves it in your pockets" {
@@ -258,6 +272,22 @@ test "you can ask how to make what a guest mentions, and follow it through the w
   expect answer_to("examine cake") == "That plays no part in your week."
 }
 
+test "“trace” follows a thing through the week, and on to what's still to come" {
+  expect answer_to("take wool, trace yarn", party: 7).lines() == [
+    "Saturday: the wool lay in the parlour.",
+    "Saturday: you put the wool in your pockets.",
+    "○ Still to come, on Monday: Give Priya the scarf.",
+  ]
+}
+
+test "a thing that's examined says when it will be ready, until it is" {
+  painted = "monday, study, paint portrait"
+  expect answer_to("{painted}, examine portrait", party: 7).lines()
+    == ["The wet portrait is in your pockets.", "Ready by Wednesday.", "• hang portrait"]
+  expect answer_to("{painted}, wednesday, examine portrait", party: 7).lines()
+    == ["The portrait is in your pockets.", "• hang portrait"]
+}
+
 test "the fire can be looked at, though its name is a verb too" {
   expect answer_to(each("look at the fire", "examine fire", "examine armchair"), party: 7)
     == "That plays no part in your week."
@@ -293,6 +323,11 @@ test "a hint sends you to the door, if a guest who's still outside would object 
   // Otto remembers the needles being whittled on Wednesday, so they can't be made tonight.
   expect answer_to("hall, take penknife, parlour, hint", party: 1)
     == "Someone is at the door. Type “answer”."
+}
+
+test "a finished party has no hint to give" {
+  solution = walkthrough.prepare(7).commands.join(", ")
+  expect answer_to("{solution}, hint", party: 7) == "There's nothing left to do but enjoy it."
 }
 
 test "only the guests at the party remember the week" {
@@ -394,6 +429,11 @@ test "a hint sends you to the door while any memory that you've heard is unsettl
 test "a guess gets the same reply whether it's right or wrong" {
   day = each("Monday", "Wednesday", "Friday")
   expect hazy_answer_to("{all_in}, pencil 4 {day}") == "You pencil in memory 4 for {day}."
+}
+
+test "rubbing out gets the same reply whether or not there was a guess" {
+  expect hazy_answer_to("answer, pencil 2 fri, {each("pencil 2", "pencil 2, pencil 2")}")
+    == "You leave memory 2 under “Sometime”, with no guess."
 }
 
 // The command gets this explanation, and nothing else changes.

@@ -52,6 +52,12 @@ test "--solution prints the party's commands, and needs no terminal" {
   expect main() == 0 and Stdout.out == "{walkthrough.prepare(7).commands.join("\n")}\n".bytes
 }
 
+test "-p is short for --party" {
+  Env.arguments = ["-p", "7", "--solution"]
+  solution = walkthrough.prepare(7).commands
+  expect main() == 0 and Stdout.out == "{solution.join("\n")}\n".bytes and solution.size == 22
+}
+
 test "a solution needs a party, and a party's number has to be in range" {
   Env.arguments =
     each("--solution", "--party -1", "--party 4294967296").words().map(word => Text(word))

@@ -246,6 +246,26 @@ fn screen_after(commands: Str, seed: Seed = 7, is_hazy: Bool = false) -> tui.Fra
   draw(edit session, edit app)
 }
 
+// Each room in the picture of the house that has anything under its name, as in "hall: Jun".
+fn company_after(commands: Str) -> List<Text> {
+  lines = screen_after(commands).text().lines().map(line => Text(line))
+  (rooms, company) = (lines[2].split_text("│").list()[1], lines[3].split_text("│").list()[1])
+  width = rooms.size / Room.all.size
+  List
+    .filled_by(Room.all.size, at => {
+      (from, to) = (at * width, (at + 1) * width)
+      "{rooms[from..to].trim()}: {company[from..to].trim()}"
+    })
+    .filter(tile => not tile.ends_with(": "))
+}
+
+test "the picture of the house shows who is in each room" {
+  expect company_after("") == ["parlour: Priya"]
+  expect company_after("answer") == ["parlour: 2 guests"]
+  expect company_after("answer, monday")
+    == ["hall: Jun", "parlour: Ada", "study: Priya", "garden: Noor"]
+}
+
 // The top line, between Saturday's label and the party's number.
 fn tabs_on(screen: Str) -> Text {
   rest = screen.lines()[0].strip_prefix(" Saturday's party  ") else panic("Saturday has changed")
