@@ -1,7 +1,7 @@
 // Works out which recipe a command such as "knit scarf" means, and tells how it goes.
 import ./forms { Form, Verb }
 import ./house { Evening }
-import ./names { nouns_of }
+import ./meaning { Viewpoint, nouns_of }
 import ./story { Story }
 import ./week { ThingId }
 
@@ -24,7 +24,7 @@ pub fn jobs_named(story: Story, verb: Verb?, words: [Text]) -> List<Job> {
     for form in life.stages[0].form.descendants() {
       if not suits(verb, words, form) { continue }
       nouns = recipe_nouns(form)
-      if names.could_mean(story, words, thing, nouns) { jobs.push(Job { thing, form }) }
+      if meaning.could_mean(story, words, thing, nouns) { jobs.push(Job { thing, form }) }
     }
   }
 
@@ -38,30 +38,24 @@ pub fn Job.is_next(self, story: Story, evening: Evening) -> Bool {
 
 // Whether the words name some other object tonight, as "the crumbs" do when the job is to eat a
 // cake. A craft is named by what it makes, so there they can't.
-pub fn Job.mistakes_object(
-  self,
-  story: Story,
-  evening: Evening,
-  verb: Verb?,
-  words: [Text],
-) -> Bool {
+pub fn Job.mistakes_object(self, viewpoint: Viewpoint, verb: Verb?, words: [Text]) -> Bool {
   if verb?.is_craft else true { return false }
-  named = names.matches(story, words, evening)
+  named = viewpoint.named_tonight(words)
   not named.is_empty() and not named.has(@thing)
 }
 
 // Whether a phrase after "with" names anything but the job's own object and these tools.
 pub fn Job.mistakes_means(self, story: Story, tools: [ThingId], phrase: [Text]) -> Bool {
-  nouns = phrase.filter(word => names.is_noun(word))
+  nouns = phrase.filter(word => meaning.is_noun(word))
   if nouns.is_empty() { return false }
 
   used = tools.map(tool => (tool, nouns_of(story.week.things[tool].latest().form)))
     + [(@thing, recipe_nouns(@form))]
   named =
-    used.filter(((thing, own)) => nouns.any(noun => names.would_name(story, [noun], thing, own)))
+    used.filter(((thing, own)) => nouns.any(noun => meaning.would_name(story, [noun], thing, own)))
   which = phrase.filter(word => word[..] is "old" | "new" or word.ends_with("'s"))
   not (nouns + which).all(
-    word => named.any(((thing, own)) => names.would_name(story, [word], thing, own))
+    word => named.any(((thing, own)) => meaning.would_name(story, [word], thing, own))
   )
 }
 

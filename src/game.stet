@@ -1,4 +1,5 @@
 // Carries out typed commands, and tells the story. It knows nothing about the screen.
+import ./advice { Advice }
 import ./command { Command, Words }
 import ./crafting { Job }
 import ./forms { Form, Verb }
@@ -6,6 +7,7 @@ import ./guide { Position }
 import ./history { Spot }
 import ./house { Evening, Guest, Room }
 import ./journal
+import ./meaning { Viewpoint }
 import ./memory { Memory }
 import ./names { it_or_them, series }
 import ./passage { Passage, Voice }
@@ -61,9 +63,6 @@ spec fn moves_all(order: Command) -> Bool { order is :pick_up_all | :drop_all(_)
 
 // How many commands were refused with a guest's memory quoted, and how many asked for a hint.
 type Tally { slips: Int = 0, hints: Int = 0 }
-
-// Why a command couldn't be tried.
-type Advice { text: Text }
 
 const opening = "It's Saturday, it's your birthday, and the invitations are still in your coat. You'll post them next week. The doorbell rings anyway."
 
@@ -193,15 +192,15 @@ fn Game.obey(edit self, order: Command) {
       @look()
     }
     :travel(evening) => @travel(evening)
-    :pick_up(words) => @pick_up(@find(words, [Spot.room(@room)]))
+    :pick_up(words) => @pick_up(@viewpoint().thing_in_room(words))
     :pick_up_all => @pick_up_all()
-    :drop(words, none) => @drop(@find(words, [Spot.pockets]), @room)
-    :drop(words, some(room)) => @drop(@find(words, @within_reach()), room)
+    :drop(words, none) => @drop(@viewpoint().thing_in_pockets(words), @room)
+    :drop(words, some(room)) => @drop(@viewpoint().thing_within_reach(words), room)
     :drop_all(room) => @drop_all(room else @room)
-    :give(words, guest) => @give(@find(words, @within_reach()), guest)
+    :give(words, guest) => @give(@viewpoint().thing_within_reach(words), guest)
     :make(verb, words, means) => @make(verb, words, means)
     :answer_door => @greet()
-    :examine(words) => for thing in @subjects(words) {
+    :examine(words) => for thing in @viewpoint().things_asked_about(words) {
       @say(:narrator, journal.prospects(@story, thing, @evening).join("\n"))
     }
     :history(words) => @tell_history(words)
@@ -297,14 +296,10 @@ fn Game.recall(edit self, take memories: List<Memory>) {
   }
 }
 
-fn Game.subjects(self, words: Words) -> List<ThingId> {
-  things = journal.subjects(@story, words)
-  if things.is_empty() { fail @not_found(words, "That plays no part in your week.") }
-  things
-}
-
 fn Game.tell_history(edit self, words: Words) {
-  for thing in Set.of(@subjects(words).map(each => journal.youngest_self(@story, each))) {
+  for thing in Set.of(
+    @viewpoint().things_asked_about(words).map(each => journal.youngest_self(@story, each))
+  ) {
     for line in journal.life_story(@story, thing) { @say(:narrator, line) }
   }
 }
@@ -366,6 +361,8 @@ pub fn Game.filed_under(self, memory: Memory) -> Evening? {
 
 pub fn Game.position(self) -> Position { Position { evening: @evening, room: @room } }
 
+fn Game.viewpoint(self) -> Viewpoint { Viewpoint { story: @story, evening: @evening, room: @room } }
+
 fn Game.hint(self) -> Text {
   next = guide.hint(@story, @position()) else return "There's nothing left to do but enjoy it."
   act = guide.next_act(@story) else return "Someone is at the door. Type “{next}”."
@@ -381,52 +378,7 @@ fn Game.list(self, spot: Spot) -> Text? {
   if things.is_empty() { none } else { series(things.map(thing => @name(thing))) }
 }
 
-fn Game.is_at(self, thing: ThingId, spots: [Spot]) -> Bool {
-  @story.week.things[thing].spot_on(@evening) is some(spot) and spots.has(spot)
-}
-
 fn Game.where_is(self, thing: ThingId) -> Text { names.where_is(@story, thing, @evening) }
-
-// What to say when the words fit nothing: the denial, unless that would mislead.
-fn Game.not_found(self, words: Words, denial: Str) -> Advice {
-  if journal.awaited_gift(@story, words) is some(origin) {
-    return Advice {
-      text: "{origin.guest.title} is still outside, with the {origin.form.noun}. Type “answer”.",
-    }
-  }
-
-  is_a_name = not journal.subjects(@story, words).is_empty()
-  if not is_a_name and journal.noun_among(@story, words) is some(noun) {
-    return Advice { text: "Do you mean the {noun}? Name just one thing, with no other words." }
-  }
-
-  Advice { text: denial }
-}
-
-// The one object that the words mean, which has to be in one of these spots.
-fn Game.find(self, words: Words, spots: [Spot]) -> ThingId {
-  named = names.matches(@story, words, @evening)
-  if named.is_empty() {
-    name = words.join(" ")
-    tip = if journal.subjects(@story, words).is_empty() { "" } else { " Try “how {name}”." }
-    fail @not_found(words, "You have no {name} on {@evening.title}.{tip}")
-  }
-
-  @choose(named, spots)
-}
-
-fn Game.choose(self, candidates: [ThingId], spots: [Spot]) -> ThingId {
-  near = candidates.filter(thing => @is_at(thing, spots))
-  if near is [thing] { return thing }
-  if near.is_empty() {
-    fail Advice { text: candidates.map(thing => @where_is(thing)).join(" ") }
-  }
-
-  choices = series(near.map(thing => @name(thing)), "or")
-  fail Advice {
-    text: "Which do you mean, {choices}? A gift is “old”, and what you've made is “new”.",
-  }
-}
 
 fn Game.pick_up(edit self, thing: ThingId) {
   @attempt(thing, :move(:pockets), @room, "You take {@name(thing)}.")
@@ -462,11 +414,10 @@ fn Game.give(edit self, thing: ThingId, guest: Guest) {
   )
 }
 
-fn Game.within_reach(self) -> List<Spot> { [:pockets, :room(@room)] }
-
 fn Game.choose_job(self, verb: Verb?, words: Words) -> Job {
   named = crafting.jobs_named(@story, verb, words)
-  first = named.first() else fail @not_found(
+  first = named.first() else fail meaning.not_found(
+    @story,
     words,
     "You can't see how to {verb?.name else "make"} that with what's in the house.",
   )
@@ -480,7 +431,7 @@ fn Game.choose_job(self, verb: Verb?, words: Words) -> Job {
     fail @lacking(first.form.recipe().source, Set.of(named.map(job => job.thing)).keys())
   }
 
-  thing = @choose(Set.of(jobs.map(job => job.thing)).keys(), @within_reach())
+  thing = @viewpoint().choose(Set.of(jobs.map(job => job.thing)).keys(), @viewpoint().reach())
   options = jobs.filter(job => job.thing == thing)
   if options is [job] { return job }
   fail Advice { text: "Into what: {series(options.map(job => "the {job.form.noun}"), "or")}?" }
@@ -517,7 +468,7 @@ fn Game.make(edit self, verb: Verb?, words: Words, means: [Text]) {
 
 fn Game.check_tool(self, tool: Form) {
   tools = @story.tools_on(@evening, tool)
-  if tools.any(thing => @is_at(thing, @within_reach())) { return }
+  if tools.any(thing => @viewpoint().is_at(thing, @viewpoint().reach())) { return }
   nearest = tools.first() else fail Advice { text: prose.no_tool(tool, @evening) }
   fail Advice { text: "You need the {tool.noun} for that. {@where_is(nearest)}" }
 }
@@ -529,8 +480,8 @@ fn Game.check_is_meant(self, job: Job, verb: Verb?, words: Words, means: [Text])
   tools = Form.all
     .filter(form => form.kind == :tool and (needed is none or needed == form))
     .flat_map(form => @story.tools_on(@evening, form))
-    .filter(tool => @is_at(tool, @within_reach()))
-  is_mistaken = job.mistakes_object(@story, @evening, verb, words)
+    .filter(tool => @viewpoint().is_at(tool, @viewpoint().reach()))
+  is_mistaken = job.mistakes_object(@viewpoint(), verb, words)
     or means
       .split_where(word => word == "and")
       .any(phrase => job.mistakes_means(@story, tools, phrase))

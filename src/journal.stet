@@ -1,43 +1,10 @@
 // What the player can look up about an object: what it could become, and what it has been.
 import ./forms { Form }
 import ./house { Evening }
-import ./memory { Memory }
 import ./names { capitalized, is_or_are, it_or_them, with_article }
 import ./prose
 import ./story { Story }
 import ./week { ThingId }
-
-// Whether the object is, was or could become what the words name.
-fn answers_to(story: Story, words: [Text], thing: ThingId) -> Bool {
-  first = story.week.things[thing].stages[0].form
-  ([first] + first.descendants()).any(
-    form => names.would_name(story, words, thing, names.nouns_of(form))
-  )
-}
-
-// The objects that the player can look up by these words.
-pub fn subjects(story: Story, words: [Text]) -> List<ThingId> {
-  story.week.ids().filter(thing => story.has_appeared(thing) and answers_to(story, words, thing))
-}
-
-// The first of the week's things to be named somewhere among these words.
-pub fn noun_among(story: Story, words: [Text]) -> Text? {
-  nouns = words.filter(word => {
-    Form.all.any(form => form.short_noun() == word) and not subjects(story, [word]).is_empty()
-  })
-
-  // Two nouns can be one name, as in "ginger beer".
-  if subjects(story, nouns).is_empty() { nouns.first() } else { nouns.last() }
-}
-
-// The origin of the gift that the words name, if a guest has spoken of it and it's still outside.
-pub fn awaited_gift(story: Story, words: [Text]) -> Memory? {
-  mentioned = story.mentioned()
-  mention = try mentioned.first_where(
-    memory => not story.has_appeared(memory.thing) and answers_to(story, words, memory.thing)
-  )
-  story.origin_of(mention.thing)
-}
 
 // Where the object is, and a line for each recipe that's still open to it.
 pub fn prospects(story: Story, thing: ThingId, evening: Evening) -> List<Text> {

@@ -1,4 +1,4 @@
-import ./samples { gift_needles, give, leave, make, sample_story, sticks, week_of, wool }
+import ./samples { gift_needles, give, leave, make, sample_story, sticks, week_of }
 import ./week { Act }
 
 fn after(start: Story, acts: [Act]) -> Story {
@@ -10,11 +10,6 @@ fn after(start: Story, acts: [Act]) -> Story {
 
 fn with_only(forms: [Form]) -> Story {
   Story.new(week_of(forms), []) else panic("there's nothing to finish")
-}
-
-test "something that doesn't exist yet leads to its material" {
-  expect subjects(sample_story(), ["scarf"]) == [wool]
-  expect subjects(after(sample_story(), []), ["needles"]) == [sticks, gift_needles]
 }
 
 test "an object's prospects list its recipes, with their tools and waits" {

@@ -1,4 +1,4 @@
-// What objects are called, and which of them the player's words could mean.
+// What objects are called, and the grammar that goes with their names.
 import ./forms { Form }
 import ./history { Spot }
 import ./house { Evening }
@@ -35,7 +35,7 @@ pub fn with_article(story: Story, thing: ThingId, noun: Str) -> Text {
   }
 }
 
-fn noun_on(story: Story, thing: ThingId, evening: Evening) -> Text {
+pub fn noun_on(story: Story, thing: ThingId, evening: Evening) -> Text {
   stage = story.week.things[thing].stage_on(evening)
   if stage.is_ripe(evening) { stage.form.noun } else { stage.form.unripe_noun }
 }
@@ -62,39 +62,4 @@ pub fn place(spot: Spot) -> Text {
     :pockets => "in your pockets"
     :room(room) => "in the {room.name}"
   }
-}
-
-// The words that tell a gift from its younger self.
-fn qualifiers(story: Story, thing: ThingId) -> Text {
-  origin = story.origin_of(thing) else return "new my own"
-  "old gift present {origin.guest.name} {origin.guest.name}s {origin.guest.name}'s"
-}
-
-pub fn nouns_of(form: Form) -> Text { "{form.noun} {form.unripe_noun}" }
-
-// Whether a thing's name can end with the word.
-pub fn is_noun(word: Str) -> Bool {
-  word is "gift" | "present"
-    or Form.all.any(form => form.short_noun() == word or form.unripe_noun.ends_with(" {word}"))
-}
-
-// Whether each of the words is in the phrase.
-fn fits(words: [Text], phrase: Str) -> Bool { words.all(word => phrase.words().has(word)) }
-
-// Whether the words would name this object, if it were called by any of these nouns.
-pub fn would_name(story: Story, words: [Text], thing: ThingId, nouns: Str) -> Bool {
-  fits(words, "{qualifiers(story, thing)} {nouns}")
-}
-
-// The same, but never for a gift that's still outside.
-pub fn could_mean(story: Story, words: [Text], thing: ThingId, nouns: Str) -> Bool {
-  story.has_appeared(thing) and would_name(story, words, thing, nouns)
-}
-
-// The objects that the words could mean, as they are on this evening.
-pub fn matches(story: Story, words: [Text], evening: Evening) -> List<ThingId> {
-  story.week.ids().filter(thing => {
-    form = story.week.things[thing].stage_on(evening).form
-    could_mean(story, words, thing, "{noun_on(story, thing, evening)} {form.noun}")
-  })
 }
