@@ -1,15 +1,13 @@
 // Carries out typed commands, and tells the story. It knows nothing about the screen.
 import ./advice { Advice }
 import ./command { Command, Words }
-import ./crafting { Job }
-import ./forms { Form, Verb }
 import ./guide { Position }
 import ./history { Spot }
 import ./house { Evening, Guest, Room }
 import ./journal
-import ./meaning { Viewpoint }
+import ./meaning { Job, Viewpoint }
 import ./memory { Memory }
-import ./names { it_or_them, series }
+import ./names { series }
 import ./passage { Passage, Voice }
 import ./prose
 import ./refusal
@@ -198,7 +196,7 @@ fn Game.obey(edit self, order: Command) {
     :drop(words, some(room)) => @drop(@viewpoint().thing_within_reach(words), room)
     :drop_all(room) => @drop_all(room else @room)
     :give(words, guest) => @give(@viewpoint().thing_within_reach(words), guest)
-    :make(verb, words, means) => @make(verb, words, means)
+    :make(verb, words, means) => @make(@viewpoint().job(verb, words, means))
     :answer_door => @greet()
     :examine(words) => for thing in @viewpoint().things_asked_about(words) {
       @say(:narrator, journal.prospects(@story, thing, @evening).join("\n"))
@@ -378,8 +376,6 @@ fn Game.list(self, spot: Spot) -> Text? {
   if things.is_empty() { none } else { series(things.map(thing => @name(thing))) }
 }
 
-fn Game.where_is(self, thing: ThingId) -> Text { names.where_is(@story, thing, @evening) }
-
 fn Game.pick_up(edit self, thing: ThingId) {
   @attempt(thing, :move(:pockets), @room, "You take {@name(thing)}.")
 }
@@ -414,84 +410,8 @@ fn Game.give(edit self, thing: ThingId, guest: Guest) {
   )
 }
 
-fn Game.choose_job(self, verb: Verb?, words: Words) -> Job {
-  named = crafting.jobs_named(@story, verb, words)
-  first = named.first() else fail meaning.not_found(
-    @story,
-    words,
-    "You can't see how to {verb?.name else "make"} that with what's in the house.",
-  )
-
-  jobs = named.filter(job => job.is_next(@story, @evening))
-  if jobs.is_empty() {
-    if @story.week.things[first.thing].stage_on(@evening).form.lineage().has(first.form) {
-      fail Advice { text: "You've done that already." }
-    }
-
-    fail @lacking(first.form.recipe().source, Set.of(named.map(job => job.thing)).keys())
-  }
-
-  thing = @viewpoint().choose(Set.of(jobs.map(job => job.thing)).keys(), @viewpoint().reach())
-  options = jobs.filter(job => job.thing == thing)
-  if options is [job] { return job }
-  fail Advice { text: "Into what: {series(options.map(job => "the {job.form.noun}"), "or")}?" }
-}
-
-// What to say when none of these objects is in the form that a recipe needs.
-fn Game.lacking(self, source: Form, things: [ThingId]) -> Advice {
-  need = "You need the {source.noun} for that"
-  yours = things.filter(thing => @story.week.things[thing].stage_on(@evening).owner is none)
-  if yours.is_empty() {
-    return Advice { text: "{need}. {things.map(thing => @where_is(thing)).join(" ")}" }
-  }
-
-  Advice { text: "{need}, and all you have is {series(yours.map(thing => @name(thing)))}." }
-}
-
-fn Game.make(edit self, verb: Verb?, words: Words, means: [Text]) {
-  job = @choose_job(verb, words)
-  if job.form.tool() is some(tool) { @check_tool(tool) }
-  @check_is_meant(job, verb, words, means)
-  wait = match job.form.wait {
-    0 => ""
-    1 => " Give {it_or_them(job.form)} an evening."
-    else => " Give {it_or_them(job.form)} two evenings."
-  }
-
-  @attempt(
-    job.thing,
-    :deed(:make(job.form)),
-    job.form.recipe().room,
-    crafting.telling(job.form) + wait,
-  )
-}
-
-fn Game.check_tool(self, tool: Form) {
-  tools = @story.tools_on(@evening, tool)
-  if tools.any(thing => @viewpoint().is_at(thing, @viewpoint().reach())) { return }
-  nearest = tools.first() else fail Advice { text: prose.no_tool(tool, @evening) }
-  fail Advice { text: "You need the {tool.noun} for that. {@where_is(nearest)}" }
-}
-
-// Fails if the line names other things than those that the job would use.
-fn Game.check_is_meant(self, job: Job, verb: Verb?, words: Words, means: [Text]) {
-  // A recipe that needs no tool doesn't mind one, as in "eat the jam with the spoon".
-  needed = job.form.tool()
-  tools = Form.all
-    .filter(form => form.kind == :tool and (needed is none or needed == form))
-    .flat_map(form => @story.tools_on(@evening, form))
-    .filter(tool => @viewpoint().is_at(tool, @viewpoint().reach()))
-  is_mistaken = job.mistakes_object(@viewpoint(), verb, words)
-    or means
-      .split_where(word => word == "and")
-      .any(phrase => job.mistakes_means(@story, tools, phrase))
-  if not is_mistaken { return }
-
-  tool = if needed is none { "" } else { " and {@name(tools[0])}" }
-  act = Act { evening: @evening, thing: job.thing, change: :deed(:make(job.form)) }
-  fail Advice {
-    text: "That would use {@name(job.thing)}{tool}. If you mean that, type “{guide.final_command(@story, act)}”.",
-  }
+fn Game.make(edit self, job: Job) {
+  @attempt(job.thing, :deed(:make(job.form)), job.form.recipe().room, prose.making(job.form))
 }
 
 // Makes the change if the story allows it, walking to the room where it's done, and says how it

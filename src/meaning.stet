@@ -1,13 +1,17 @@
-// Works out which things a command's words mean. If that isn't clear, or they're out of reach, it
-// fails with Advice. It changes nothing.
+// Works out which things a command's words mean, and in jobs.stet, which recipe. If that isn't
+// clear, or something is out of reach, it fails with Advice. It changes nothing.
+part jobs
+
 import ./advice { Advice }
-import ./forms { Form }
-import ./history { Spot }
+import ./forms { Form, Verb }
+import ./guide
+import ./history { Spot, Stage }
 import ./house { Evening, Room }
 import ./memory { Memory }
 import ./names { series }
+import ./prose
 import ./story { Story }
-import ./week { ThingId }
+import ./week { Act, ThingId }
 
 // The story as the player sees it, from one room on one evening.
 pub data Viewpoint { story: read Story, evening: Evening, room: Room }
@@ -41,7 +45,7 @@ fn Viewpoint.find(self, words: [Text], spots: [Spot]) -> ThingId {
 }
 
 // The only candidate that's in one of these spots.
-pub fn Viewpoint.choose(self, candidates: [ThingId], spots: [Spot]) -> ThingId {
+fn Viewpoint.choose(self, candidates: [ThingId], spots: [Spot]) -> ThingId {
   near = candidates.filter(thing => @is_at(thing, spots))
   if near is [thing] { return thing }
   if near.is_empty() { fail Advice { text: @where_are(candidates) } }
@@ -51,17 +55,21 @@ pub fn Viewpoint.choose(self, candidates: [ThingId], spots: [Spot]) -> ThingId {
 }
 
 // The objects that the words could mean, as they are on this evening.
-pub fn Viewpoint.named_tonight(self, words: [Text]) -> List<ThingId> {
+fn Viewpoint.named_tonight(self, words: [Text]) -> List<ThingId> {
   @story.week.ids().filter(thing => {
-    form = @story.week.things[thing].stage_on(@evening).form
-    could_mean(@story, words, thing, "{names.noun_on(@story, thing, @evening)} {form.noun}")
+    nouns = "{names.noun_on(@story, thing, @evening)} {@stage_of(thing).form.noun}"
+    could_mean(@story, words, thing, nouns)
   })
 }
 
-pub fn Viewpoint.reach(self) -> List<Spot> { [:pockets, :room(@room)] }
+fn Viewpoint.reach(self) -> List<Spot> { [:pockets, :room(@room)] }
 
-pub fn Viewpoint.is_at(self, thing: ThingId, spots: [Spot]) -> Bool {
+fn Viewpoint.is_at(self, thing: ThingId, spots: [Spot]) -> Bool {
   @story.week.things[thing].spot_on(@evening) is some(spot) and spots.has(spot)
+}
+
+fn Viewpoint.stage_of(self, thing: ThingId) -> Stage {
+  @story.week.things[thing].stage_on(@evening)
 }
 
 fn Viewpoint.names_of(self, things: [ThingId]) -> List<Text> {
@@ -73,7 +81,7 @@ fn Viewpoint.where_are(self, things: [ThingId]) -> Text {
 }
 
 // What to say when the words fit nothing: the denial, unless that would mislead.
-pub fn not_found(story: Story, words: [Text], denial: Str) -> Advice {
+fn not_found(story: Story, words: [Text], denial: Str) -> Advice {
   if awaited_gift(story, words) is some(origin) {
     return Advice {
       text: "{origin.guest.title} is still outside, with the {origin.form.noun}. Type “answer”.",
@@ -119,12 +127,12 @@ fn answers_to(story: Story, words: [Text], thing: ThingId) -> Bool {
 }
 
 // Whether the words would name this object, if it were called by any of these nouns.
-pub fn would_name(story: Story, words: [Text], thing: ThingId, nouns: Str) -> Bool {
+fn would_name(story: Story, words: [Text], thing: ThingId, nouns: Str) -> Bool {
   fits(words, "{qualifiers(story, thing)} {nouns}")
 }
 
 // The same, but never for a gift that's still outside.
-pub fn could_mean(story: Story, words: [Text], thing: ThingId, nouns: Str) -> Bool {
+fn could_mean(story: Story, words: [Text], thing: ThingId, nouns: Str) -> Bool {
   story.has_appeared(thing) and would_name(story, words, thing, nouns)
 }
 
@@ -137,10 +145,10 @@ fn qualifiers(story: Story, thing: ThingId) -> Text {
 // Whether each of the words is in the phrase.
 fn fits(words: [Text], phrase: Str) -> Bool { words.all(word => phrase.words().has(word)) }
 
-pub fn nouns_of(form: Form) -> Text { "{form.noun} {form.unripe_noun}" }
+fn nouns_of(form: Form) -> Text { "{form.noun} {form.unripe_noun}" }
 
 // Whether a thing's name can end with the word.
-pub fn is_noun(word: Str) -> Bool {
+fn is_noun(word: Str) -> Bool {
   word is "gift" | "present"
     or Form.all.any(form => form.short_noun() == word or form.unripe_noun.ends_with(" {word}"))
 }

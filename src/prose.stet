@@ -1,4 +1,4 @@
-// What the guests say, and how their memories are put as obligations.
+// What the guests say, how their memories are put as obligations, and how your own work is told.
 import ./clues { Clue }
 import ./forms { Form }
 import ./history { Stage }
@@ -133,4 +133,51 @@ pub fn obligation(story: Story, memory: Memory) -> Text {
 pub fn ending(story: Story) -> Text {
   cast = names.series(story.arrived.map(guest => Text(guest.title)))
   "Somewhere in the week, a last loose end pulls tight. Every gift has come from somewhere, and every story told in the parlour is true. {cast} raise their glasses, and {story.arrived[0].title} straightens her scarf. “Same time last week?” she says. You find the invitations in your coat, and go out to post them."
+}
+
+// What's said when you make this form, with how long it needs if it isn't ready at once.
+pub fn making(form: Form) -> Text {
+  wait = match form.wait {
+    0 => ""
+    1 => " Give {it_or_them(form)} an evening."
+    else => " Give {it_or_them(form)} two evenings."
+  }
+
+  telling(form) + wait
+}
+
+table telling(form: Form) -> Str {
+  :needles       => "At the bench you whittle the sticks down to a pair of knitting needles."
+  :embers        => "You feed the sticks to the parlour fire."
+  :spoon         => "At the bench you carve away everything that isn't a spoon."
+  :duck          => "At the bench you carve away everything that isn't a duck."
+  :scarf         => "You settle in the good armchair and knit until there's a scarf."
+  :mittens       => "You settle in the good armchair and knit two mittens, of different sizes."
+  :stones        => "You eat the plums over the kitchen sink. So sweet, and so cold."
+  :jam           => "You stir the plums on the stove until they give in, and fill a jar."
+  :jar           => "You eat the jam, standing up, in the light of the fridge."
+  :dough         => "You knead the dough on the kitchen table, and win on points."
+  :loaf          => "You bake the loaf. Knocked on, it sounds hollow and pleased."
+  :crusts        => "You eat the loaf at the kitchen table, one last slice at a time."
+  :cake          => "You beat the batter and bake a cake, with one candle."
+  :crumbs        => "You take the cake to the parlour, make a wish, and eat it."
+  :tulips        => "You tuck the bulbs into the flower bed. They start at once."
+  :bouquet       => "You pick the tulips and tie them into a bouquet."
+  :raw_teapot    => "At the bench you coax the clay into a teapot, spout last."
+  :teapot        => "You fire the teapot in the garden kiln. It comes out blue."
+  :broken_teapot => "You hold the teapot over the hall's stone floor, let go, and gather the bits."
+  :mended_teapot => "At the bench you glue the teapot together. One piece is left over."
+  :broken_vase   => "You hold Aunt Vi's vase over the hall's stone floor, let go, and gather the bits."
+  :mended_vase   => "At the bench you glue the vase together, shepherdess by shepherdess."
+  :kite          => "At the bench you cut and glue a kite with a very long tail."
+  :treed_kite    => "You run across the garden. The kite soars, straight into the pear tree."
+  :boat          => "At the bench you fold the paper into a boat."
+  :sunken_boat   => "You launch the boat on the pond. It sails a yard, with dignity, and sinks."
+  :beer          => "In the kitchen you stir up the ginger, bottle it, and stand well back."
+  :bottles       => "You drink the ginger beer by the parlour fire."
+  :portrait      => "At the bench you paint yourself, looking a week older."
+  :hung_portrait => "You hang the portrait in the hall. So that's what the hook was for."
+  :birdhouse     => "At the bench you saw and glue a birdhouse, with a porch."
+  :nest          => "You hang the birdhouse in the pear tree. Something small is watching."
+  else           => ""
 }

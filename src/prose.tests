@@ -44,3 +44,8 @@ test "a player who reads a hazy party's quotes gets just its clues, and only one
       == story.clues.filter(clue => clue.about == at)
   }
 }
+
+test "every recipe has its telling" {
+  form = each(Form.all)
+  expect telling(form).is_empty() == (form.source() is none)
+}
