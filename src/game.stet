@@ -13,6 +13,7 @@ import ./prose
 import ./refusal
 import ./story { Story }
 import ./week { Act, Change, ThingId }
+import ./progress { Tally, the_end }
 
 pub type Game {
   pub readonly story: Story,
@@ -59,17 +60,12 @@ spec fn Game.has_only_spoken_since(self, earlier: Game) -> Bool {
 
 spec fn moves_all(order: Command) -> Bool { order is :pick_up_all | :drop_all(_) }
 
-// How many commands were refused with a guest's memory quoted, and how many asked for a hint.
-type Tally { slips: Int = 0, hints: Int = 0 }
-
 const opening = "It's Saturday, it's your birthday, and the invitations are still in your coat. You'll post them next week. The doorbell rings anyway."
 
 const first_advice = "She's wearing it, and you've never seen it before. Try “how scarf”, or “answer” to let the next guest in."
 
 const hazy_advice =
   "Each hazy memory is of Monday, Wednesday or Friday. Use “pencil” to note a guess."
-
-const the_end = Passage { voice: :success, text: "The End. Happy birthday! (“quit” to leave)" }
 
 const help_lines = [
   "kitchen, garden… – walk to a room",
@@ -138,45 +134,7 @@ fn Game.report_progress(edit self) {
   if fulfilled.is_empty() { return }
   @announced.extend(fulfilled)
   prove every memory in @story.memories { @announced.has(memory) == @story.is_fulfilled(memory) }
-  @transcript.append(progress_report(@story, fulfilled, @tally))
-}
-
-// What's said when these memories have just been fulfilled.
-fn progress_report(story: Story, fulfilled: [Memory], tally: Tally) -> List<Passage> {
-  claim result.count_of(the_end) == if story.is_happy() { 1 } else { 0 }
-  claim result.count(passage => passage.voice == :refusal) == 0
-
-  var report = fulfilled.map(memory => good_news(memory))
-  if story.is_happy() {
-    report.push(Passage { voice: :narrator, text: prose.ending(story) })
-    if story.is_hazy() { report.append(tally.report()) }
-    report.push(the_end)
-  } else if story.heard().all(memory => story.is_fulfilled(memory)) {
-    report.push(Passage {
-      voice: :aside,
-      text: "Back at the party, the doorbell is ringing. Type “answer”.",
-    })
-  }
-
-  report
-}
-
-fn Tally.report(self) -> List<Passage> {
-  counts = Passage { voice: :narrator, text: "Slips: {@slips}. Hints: {@hints}." }
-  if @slips > 0 or @hints > 0 { return [counts] }
-  [counts, Passage { voice: :narrator, text: "You never put a foot wrong." }]
-}
-
-fn good_news(memory: Memory) -> Passage {
-  claim result.voice == :success and result != the_end
-
-  news = if memory.fact is :brought(_) {
-    "{memory.guest.title}'s gift has an origin"
-  } else {
-    "{memory.guest.title}'s memory of {memory.evening.title} has come true"
-  }
-
-  Passage { voice: :success, text: "✓ {news}." }
+  @transcript.append(progress.report(@story, fulfilled, @tally))
 }
 
 fn Game.obey(edit self, order: Command) {
