@@ -1,4 +1,6 @@
-// Turns a typed line into a command. It knows words, but not what's in the house.
+// Turns a typed line into a command. If it can't, it fails with Advice. It knows words, but not
+// what's in the house.
+import ./advice { Advice }
 import ./forms { Verb }
 import ./house { Evening, Guest, Room }
 
@@ -25,7 +27,6 @@ pub type Command =
   | hint
   | help
   | quit
-  | unclear(Text)  // with what to tell the player
 
 const ignored = ["the", "a", "an", "please"]
 const separators = ascii_set_where(c => not c.is_letter() and not c.is_digit())
@@ -122,13 +123,13 @@ const where_to = "Name a room (hall, parlour, kitchen, study, garden) or an even
 
 fn parse_going(words: [Text]) -> Command {
   destination = words.filter_map(word => destination_named(word)).first()
-    else fail Unclear { advice: where_to }
+    else fail Advice { text: where_to }
   others = every_word(words.join(" ")).filter(word => {
     destination_named(word) != destination and word[..] is not "evening" | "night" | "tonight"
   })
 
   if names_an_evening(others) or others.any(word => Room.from_name(word) is not none) {
-    fail Unclear { advice: "Name just one room, or one evening." }
+    fail Advice { text: "Name just one room, or one evening." }
   }
 
   destination
@@ -138,7 +139,7 @@ fn parse_going(words: [Text]) -> Command {
 // it is comes first, since a reply may repeat the name.
 fn object_of(verb: Str, words: [Text]) -> Words {
   name = words.filter(word => word[..] is not "up" | "down")
-  if name.is_empty() { fail Unclear { advice: "What do you want to {verb}?" } }
+  if name.is_empty() { fail Advice { text: "What do you want to {verb}?" } }
   name.sorted_by(word => not word.ends_with("'s"))
 }
 
@@ -146,7 +147,7 @@ fn object_of(verb: Str, words: [Text]) -> Words {
 fn check_not_just_a_guest(verb: Str, name: [Text]) {
   if name.any(word => mentions_guest(word))
       and name.all(word => mentions_guest(word) or word[..] is "old" | "back") {
-    fail Unclear { advice: "What do you want to {verb}? Name the thing, and not just a guest." }
+    fail Advice { text: "What do you want to {verb}? Name the thing, and not just a guest." }
   }
 }
 
@@ -185,9 +186,9 @@ fn dropping(take name: Words, room: Room?) -> Command {
 
 fn parse_dropping(words: [Text]) -> Command {
   at = words.find("in") else return dropping(target_of(words[0], words[1..]), none)
-  room = Room.from_name(words[words.size - 1]) else fail Unclear { advice: "In which room?" }
+  room = Room.from_name(words[words.size - 1]) else fail Advice { text: "In which room?" }
   if words[at..].any(word => Room.from_name(word) is some(other) and other != room) {
-    fail Unclear { advice: "Name just one thing, and one room to leave it in." }
+    fail Advice { text: "Name just one thing, and one room to leave it in." }
   }
 
   dropping(target_of(words[0], words[1..at]), room)
@@ -197,14 +198,14 @@ const to_whom = "To whom? Say “give” with a thing and one guest's name."
 
 // Takes both "give Ada the scarf" and "give the scarf to Ada".
 fn parse_giving(words: [Text]) -> Command {
-  at = words.find_last_where(word => is_guest(word)) else fail Unclear { advice: to_whom }
+  at = words.find_last_where(word => is_guest(word)) else fail Advice { text: to_whom }
 
   // In "give Ada to the scarf", Ada is where the thing should be.
   if words.find("to") is some(to) { check_not_just_a_guest(words[0], words[1..to]) }
   rest = (words[1..at] + words[at + 1..]).filter(word => word[..] is not "to" | "back")
   name = target_of(words[0], rest)
-  [guest] = guests_named(words) else fail Unclear { advice: to_whom }
-  if means_all(name) { fail Unclear { advice: "Give one thing at a time." } }
+  [guest] = guests_named(words) else fail Advice { text: to_whom }
+  if means_all(name) { fail Advice { text: "Give one thing at a time." } }
   :give(name, guest)
 }
 
@@ -236,11 +237,9 @@ fn topic(question: [Text]) -> Words {
   if name.all(word => is_verb(word)) { name } else { name.filter(word => not is_verb(word)) }
 }
 
-type Unclear { advice: Text }
-
 pub fn parse(line: Str) -> Command {
-  claim (result == :quit) == (every_word(line) is ["quit" | "exit"])
-  claim if result == :answer_door {
+  claim (succeeds and result == :quit) == (every_word(line) is ["quit" | "exit"])
+  claim if succeeds and result == :answer_door {
     every word in every_word(line) {
       word[..] is "answer" | "open" | "front" | "door" | "bell" | "doorbell"
     }
@@ -252,7 +251,7 @@ pub fn parse(line: Str) -> Command {
     ["answer" | "door"] => :answer_door
     ["answer" | "open", "door" | "bell" | "doorbell"] => :answer_door
     ["answer" | "open", "front", "door"] => :answer_door
-    else => parse_sentence(line) catch e { :unclear(e.advice) }
+    else => parse_sentence(line)
   }
 }
 
@@ -274,32 +273,36 @@ fn parse_sentence(line: Str) -> Command {
   verb = words.first() else return :look
   rest = words[1..]
   match verb[..] {
-    "answer" | "door" | "open" | "greet" => :unclear("“answer” alone lets the next guest in.")
-    "wait" | "z" => :unclear("To let time pass, name an evening or press Tab.")
+    "answer" | "door" | "open" | "greet" => fail Advice {
+      text: "“answer” alone lets the next guest in.",
+    }
+    "wait" | "z" => fail Advice { text: "To let time pass, name an evening or press Tab." }
     "memories" | "remember" | "todo" | "m" => :recall
     "ask" | "talk" | "examine" | "x" | "look" if guests_named(rest) is [guest, ..] => :ask(guest)
-    "ask" | "talk" => :unclear("Name a guest, as in “ask Ada”.")
+    "ask" | "talk" => fail Advice { text: "Name a guest, as in “ask Ada”." }
     "look" | "l" if rest is [] | ["around"] => :look
     "look" | "l" | "examine" | "x" | "how" | "use" => :examine(topic(words))
     "history" | "trace" => :history(object_of("trace", rest))
-    "pencil" => parse_pencil(rest) else :unclear(how_to_pencil)
+    "pencil" => parse_pencil(rest) else fail Advice { text: how_to_pencil }
     "inventory" | "i" | "pockets" => :inventory
     "hint" => :hint
     "help" => :help
-    "quit" | "exit" => :unclear("“quit” alone leaves the game. To walk to a room, name it.")
+    "quit" | "exit" => fail Advice {
+      text: "“quit” alone leaves the game. To walk to a room, name it.",
+    }
     // This has to come before whatever moves you or a thing, as “Monday, knit scarf” would.
-    _ if words.any(word => is_action(word)) and names_an_evening(every_word(line)) => :unclear(
-      "A command is for tonight. Visit the evening first, and then type the command without it."
-    )
+    _ if words.any(word => is_action(word)) and names_an_evening(every_word(line)) => fail Advice {
+      text: "A command is for tonight. Visit the evening first, and then type the command without it.",
+    }
     "go" | "walk" | "enter" | "visit" | "travel" => parse_going(rest)
     _ if destination_named(verb) is not none => parse_going(words)
-    "n" | "s" | "e" | "w" | "north" | "south" | "east" | "west" => :unclear(where_to)
+    "n" | "s" | "e" | "w" | "north" | "south" | "east" | "west" => fail Advice { text: where_to }
     _ if taking_verbs.has(verb) => taking(target_of(verb, rest))
     "pick" if rest.has("up") => taking(target_of("pick up", rest))
     _ if dropping_verbs.has(verb) => parse_dropping(words)
     _ if giving_verbs.has(verb) => parse_giving(words)
     "make" => parse_making(none, words)
     _ if verb_named(verb) is some(known) => parse_making(known, words)
-    else => :unclear("You don't know how to “{verb}”. Try “help”.")
+    else => fail Advice { text: "You don't know how to “{verb}”. Try “help”." }
   }
 }

@@ -7,17 +7,19 @@ test "a room or an evening can be named with or without a verb" {
 test "an empty line looks around" { expect parse(each("", "  ", "the")) == :look }
 
 test "what isn't understood gets advice" {
-  expect parse(each("go", "go mars", "north")) == :unclear(where_to)
-  expect parse("juggle") == :unclear("You don't know how to “juggle”. Try “help”.")
+  expect parse(each("go", "go mars", "north")) fails Advice { text: where_to }
+  expect parse("juggle") fails Advice { text: "You don't know how to “juggle”. Try “help”." }
 }
 
-test "any line can be parsed" (line: Text) { _ = parse(line) }
+test "any line can be parsed" (line: Text) {
+  _ = parse(line) catch _ { return }
+}
 
 test "objects are named by their usual words" {
   expect parse(each("take knife", "pick up the penknife", "Pick the knife up!"))
     == :pick_up(["penknife"])
   expect parse("put down Otto’s spoon") == :drop(["otto's", "spoon"], none)
-  expect parse("take") == :unclear("What do you want to take?")
+  expect parse("take") fails Advice { text: "What do you want to take?" }
 }
 
 test "a recipe's verb has synonyms, and its tool can be left out" {
@@ -25,18 +27,18 @@ test "a recipe's verb has synonyms, and its tool can be left out" {
   expect parse("fix vase with glue") == :make(:mend, ["vase"], ["glue"])
   expect parse("make a scarf out of the wool") == :make(none, ["scarf", "wool"], [])
   expect parse("pick flowers") == :make(:pick, ["tulips"], [])
-  expect parse("knit with needles") == :unclear("What do you want to knit?")
+  expect parse("knit with needles") fails Advice { text: "What do you want to knit?" }
 }
 
 test "a gift and its recipient can come in either order" {
   expect parse(each("give Ada the scarf", "hand the scarf to Ada")) == :give(["scarf"], :ada)
   expect parse("give Otto's spoon back to Otto") == :give(["otto's", "spoon"], :otto)
-  expect parse(each("give", "give scarf", "give to Ada")) is :unclear(_)
+  expect parse(each("give", "give scarf", "give to Ada")) fails Advice { .. }
 }
 
 test "something can be left in a named room" {
   expect parse("leave the kite in the garden") == :drop(["kite"], :garden)
-  expect parse("put kite in") == :unclear("In which room?")
+  expect parse("put kite in") fails Advice { text: "In which room?" }
 }
 
 test "a question about an object is an examination" {
@@ -64,11 +66,13 @@ test "any word of a room's description, and any verb's, can name what's looked i
 }
 
 test "you're asked what to look into only if you've named nothing" {
-  question = Command.unclear("What do you want to look into?")
-  expect parse(each("examine", "look at", "look up", "x the", "how", "how do I", "how to make"))
-    == question
+  question = Advice { text: "What do you want to look into?" }
+  expect parse(
+    each("examine", "look at", "look up", "x the", "how", "how do I", "how to make")
+  ) fails question
   for verb in Verb.all {
-    expect parse("how to {verb.name}") == question and parse("how do I {verb.name}?") == question
+    expect parse("how to {verb.name}") fails question
+    expect parse("how do I {verb.name}?") fails question
     expect parse("how do I {verb.name} the scarf") == :examine(["scarf"])
   }
 }
@@ -89,5 +93,5 @@ test "a pencilled guess is a number and an evening, and the number alone rubs it
       "pencil 4 mon fri",
       "pencil 99999999999999999999 fri",
     )
-  ) == :unclear(how_to_pencil)
+  ) fails Advice { text: how_to_pencil }
 }

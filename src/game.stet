@@ -60,6 +60,10 @@ spec fn Game.has_only_spoken_since(self, earlier: Game) -> Bool {
 
 spec fn moves_all(order: Command) -> Bool { order is :pick_up_all | :drop_all(_) }
 
+spec fn asks_to_move_all(line: Str) -> Bool {
+  command.parse(line) returns order and moves_all(order)
+}
+
 const opening = "It's Saturday, it's your birthday, and the invitations are still in your coat. You'll post them next week. The doorbell rings anyway."
 
 const first_advice = "She's wearing it, and you've never seen it before. Try “how scarf”, or “answer” to let the next guest in."
@@ -100,14 +104,14 @@ fn Game.say(edit self, voice: Voice, text: Str) {
 pub fn Game.enter(edit self, line: Str) {
   // A command that's refused changes no object, and leaves you where you were. With “all”, the
   // same goes for each thing in turn (see `Game.attempt`).
-  claim if not moves_all(command.parse(line)) and @refusals() > (old self).refusals() {
+  claim if not asks_to_move_all(line) and @refusals() > (old self).refusals() {
     @has_only_spoken_since(old self)
   }
 
   // You leave or answer the door only by asking to, and a line that's unclear does nothing.
-  claim @has_quit == (old @has_quit or command.parse(line) == :quit)
-  claim if Game.answer_door called { command.parse(line) == :answer_door }
-  claim if command.parse(line) is :unclear(_) {
+  claim @has_quit == (old @has_quit or command.parse(line) returns :quit)
+  claim if Game.answer_door called { command.parse(line) returns :answer_door }
+  claim if command.parse(line) fails _ {
     @has_only_spoken_since(old self)
       and @story.arrived == old @story.arrived
       and @tally == old @tally
@@ -174,7 +178,6 @@ fn Game.obey(edit self, order: Command) {
       if @story.is_hazy() { @say(:aside, pencil_help) }
     }
     :quit => @has_quit = true
-    :unclear(text) => fail Advice { text }
   }
 }
 

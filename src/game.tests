@@ -613,7 +613,7 @@ test "naming the right evening in a hazy party isn't a slip" {
 test "every command in “help” is understood" {
   for help in help_lines[..] + [pencil_help] {
     for line in help.cut_text(" – ").0.trim_suffix("…").split(',') {
-      expect command.parse(line) is not :unclear(_)
+      expect command.parse(line) succeeds
     }
   }
 }
