@@ -3,6 +3,7 @@
 import ./advice { Advice }
 import ./forms { Verb }
 import ./house { Evening, Guest, Room }
+import ./split { is_guest, words_to_check, words_to_interpret }
 
 // The words that name an object. There's at least one.
 pub type Words = List<Text>
@@ -27,65 +28,6 @@ pub type Command =
   | hint
   | help
   | quit
-
-const ignored = ["the", "a", "an", "please"]
-const separators = ascii_set_where(c => not c.is_letter() and not c.is_digit())
-
-table usual_word(word: Str) -> Str? {
-  "knife"                 => "penknife"
-  "paintbrush"            => "brush"
-  "yarn"                  => "wool"
-  "needle"                => "needles"
-  "stick"                 => "sticks"
-  "bulb"                  => "bulbs"
-  "tulip" or "flowers"    => "tulips"
-  "bread"                 => "loaf"
-  "pot"                   => "teapot"
-  "picture" or "painting" => "portrait"
-  "parlor" or "lounge"    => "parlour"
-  "outside"               => "garden"
-  else                    => none
-}
-
-// The line's words in lower case, without articles or punctuation.
-pub fn words_of(line: Str) -> List<Text> {
-  typed = line.lower_ascii()
-    .replace("’", "'")
-    .replace("picture hook", "hook")  // It's scenery, though "picture" alone is the portrait.
-    .words()
-    .map(word => Text(word.trim_chars(ascii_set(".,!?;\""))))
-    .map(word => Text(usual_word(word) else word))
-    .filter(word => not word.is_empty() and not ignored.has(word))
-  without_fillers(typed)
-}
-
-// "From Jun" and "of Jun" become "jun's", so that Jun isn't taken for the one who gets the thing.
-fn without_fillers(typed: [Text]) -> List<Text> {
-  var words = List<Text>(), says_whose = false
-  for word in typed {
-    match word[..] {
-      "from" | "of" => says_whose = true
-      "some" | "into" | "out" => {}
-      else => words.push(if says_whose and is_guest(word) { "{word}'s" } else { word })
-    }
-
-    if word == "to" { says_whose = false }
-  }
-
-  words
-}
-
-fn is_guest(word: Str) -> Bool { Guest.from_name(word) is not none }
-
-// The line's words, for a rule that must overlook none. Unlike `words_of`, it keeps the fillers,
-// and splits at any punctuation.
-fn every_word(line: Str) -> List<Text> {
-  var text = line.lower_ascii()
-  for mark in ["‘", "’", "“", "”", "…", "–", "—"] { text = text.replace(mark, " ") }
-  text.split_in(separators)
-    .map(word => Text(word))
-    .filter(word => not word.is_empty() and not ignored.has(word))
-}
 
 fn evening_named(word: Str) -> Evening? {
   if word == "party" { return :saturday }
@@ -124,7 +66,9 @@ const where_to = "Name a room (hall, parlour, kitchen, study, garden) or an even
 fn parse_going(words: [Text]) -> Command {
   destination = words.filter_map(word => destination_named(word)).first()
     else fail Advice { text: where_to }
-  others = every_word(words.join(" ")).filter(word => {
+
+  // A second place may be a synonym, as “lounge” is, or be hidden by punctuation, as “(Monday)” is.
+  others = words.flat_map(word => split.at_punctuation(word)).filter(word => {
     destination_named(word) != destination and word[..] is not "evening" | "night" | "tonight"
   })
 
@@ -238,15 +182,15 @@ fn topic(question: [Text]) -> Words {
 }
 
 pub fn parse(line: Str) -> Command {
-  claim (succeeds and result == :quit) == (every_word(line) is ["quit" | "exit"])
+  claim (succeeds and result == :quit) == (words_to_check(line) is ["quit" | "exit"])
   claim if succeeds and result == :answer_door {
-    every word in every_word(line) {
+    every word in words_to_check(line) {
       word[..] is "answer" | "open" | "front" | "door" | "bell" | "doorbell"
     }
   }
 
   // Leaving and answering the door can't be undone, so each has to be all that the line says.
-  match every_word(line) {
+  match words_to_check(line) {
     ["quit" | "exit"] => :quit
     ["answer" | "door"] => :answer_door
     ["answer" | "open", "door" | "bell" | "doorbell"] => :answer_door
@@ -269,7 +213,7 @@ fn is_action(word: Str) -> Bool {
 }
 
 fn parse_sentence(line: Str) -> Command {
-  words = words_of(line)
+  words = words_to_interpret(line)
   verb = words.first() else return :look
   rest = words[1..]
   match verb[..] {
@@ -291,9 +235,11 @@ fn parse_sentence(line: Str) -> Command {
       text: "“quit” alone leaves the game. To walk to a room, name it.",
     }
     // This has to come before whatever moves you or a thing, as “Monday, knit scarf” would.
-    _ if words.any(word => is_action(word)) and names_an_evening(every_word(line)) => fail Advice {
-      text: "A command is for tonight. Visit the evening first, and then type the command without it.",
-    }
+    _
+      if words.any(word => is_action(word))
+        and names_an_evening(words_to_check(line)) => fail Advice {
+          text: "A command is for tonight. Visit the evening first, and then type the command without it.",
+        }
     "go" | "walk" | "enter" | "visit" | "travel" => parse_going(rest)
     _ if destination_named(verb) is not none => parse_going(words)
     "n" | "s" | "e" | "w" | "north" | "south" | "east" | "west" => fail Advice { text: where_to }

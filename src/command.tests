@@ -48,7 +48,7 @@ test "a question about an object is an examination" {
 }
 
 test "any word of a room's description, and any verb's, can name what's looked into" {
-  scenery = Room.all.flat_map(room => words_of(room.description))
+  scenery = Room.all.flat_map(room => words_to_interpret(room.description))
   opening = each(
     "look at the",
     "look up at the",
