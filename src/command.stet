@@ -29,6 +29,100 @@ pub type Command =
   | help
   | quit
 
+pub fn parse(line: Str) -> Command {
+  claim (succeeds and result == :quit) == (words_to_check(line) is ["quit" | "exit"])
+  claim if succeeds and result == :answer_door {
+    every word in words_to_check(line) {
+      word[..] is "answer" | "open" | "front" | "door" | "bell" | "doorbell"
+    }
+  }
+
+  // Leaving and answering the door can't be undone, so each has to be all that the line says.
+  all_words = words_to_check(line)
+  match all_words {
+    ["quit" | "exit"] => :quit
+    ["answer" | "door"] => :answer_door
+    ["answer" | "open", "door" | "bell" | "doorbell"] => :answer_door
+    ["answer" | "open", "front", "door"] => :answer_door
+    else => parse_sentence(words_to_interpret(line), all_words)
+  }
+}
+
+fn parse_sentence(words: [Text], all_words: [Text]) -> Command {
+  verb = words.first() else return :look
+  if parse_standing_still(words) is some(command) { return command }
+
+  // What's left moves you or a thing. “Monday, knit scarf” mustn't do either.
+  check_is_for_tonight(words, all_words)
+  if action_named(verb) is some(action) { return parse_action(action, words) }
+  match verb[..] {
+    "go" | "walk" | "enter" | "visit" | "travel" => parse_going(words[1..])
+    _ if destination_named(verb) is not none => parse_going(words)
+    "n" | "s" | "e" | "w" | "north" | "south" | "east" | "west" => fail Advice { text: where_to }
+    else => fail Advice { text: "You don't know how to “{verb}”. Try “help”." }
+  }
+}
+
+// The commands that move neither you nor a thing, or none if the line doesn't begin as one.
+fn parse_standing_still(words: [Text]) -> Command? {
+  rest = words[1..]
+  match words[0][..] {
+    "answer" | "door" | "open" | "greet" => fail Advice {
+      text: "“answer” alone lets the next guest in.",
+    }
+    "quit" | "exit" => fail Advice {
+      text: "“quit” alone leaves the game. To walk to a room, name it.",
+    }
+    "wait" | "z" => fail Advice { text: "To let time pass, name an evening or press Tab." }
+    "memories" | "remember" | "todo" | "m" => :recall
+    "ask" | "talk" | "examine" | "x" | "look" if guests_named(rest) is [guest, ..] => :ask(guest)
+    "ask" | "talk" => fail Advice { text: "Name a guest, as in “ask Ada”." }
+    "look" | "l" if rest is [] | ["around"] => :look
+    "look" | "l" | "examine" | "x" | "how" | "use" => :examine(topic(words))
+    "history" | "trace" => :history(object_of("trace", rest))
+    "pencil" => parse_pencil(rest) else fail Advice { text: how_to_pencil }
+    "inventory" | "i" | "pockets" => :inventory
+    "hint" => :hint
+    "help" => :help
+    else => none
+  }
+}
+
+// A way to move, give or change a thing.
+type Action = taking | dropping | giving | making(Verb?)
+
+// A verb that's listed here is both parsed as an action and held to `check_is_for_tonight`.
+table action_named(word: Str) -> Action? {
+  "take" or "get"                       => :taking
+  "drop" or "put" or "leave" or "place" => :dropping
+  "give" or "hand" or "lend" or "offer" => :giving
+  "make"                                => :making(none)
+  "break"                               => :making(:smash)
+  "glue" or "fix" or "repair"           => :making(:mend)
+  "sow"                                 => :making(:plant)
+  "float" or "launch"                   => :making(:sail)
+  "cook"                                => :making(:boil)
+  else                                  => Verb.from_name(word).map(verb => Action.making(verb))
+}
+
+fn parse_action(action: Action, words: [Text]) -> Command {
+  match action {
+    :taking => taking(target_of(words[0], words[1..]))
+    :making(some(:pick)) if words.has("up") => taking(target_of("pick up", words[1..]))
+    :dropping => parse_dropping(words)
+    :giving => parse_giving(words)
+    :making(verb) => parse_making(verb, words)
+  }
+}
+
+fn check_is_for_tonight(words: [Text], all_words: [Text]) {
+  if words.any(word => action_named(word) is not none) and names_an_evening(all_words) {
+    fail Advice {
+      text: "A command is for tonight. Visit the evening first, and then type the command without it.",
+    }
+  }
+}
+
 fn evening_named(word: Str) -> Evening? {
   if word == "party" { return :saturday }
   Evening.all.first_where(evening => word.size >= 3 and evening.name.starts_with(word))
@@ -104,15 +198,6 @@ fn target_of(verb: Str, words: [Text]) -> Words {
   name
 }
 
-table verb_named(word: Str) -> Verb? {
-  "break"                     => :smash
-  "glue" or "fix" or "repair" => :mend
-  "sow"                       => :plant
-  "float" or "launch"         => :sail
-  "cook"                      => :boil
-  else                        => Verb.from_name(word)
-}
-
 fn parse_making(verb: Verb?, words: [Text]) -> Command {
   at = words.find("with") else return :make(verb, target_of(words[0], words[1..]), [])
   :make(verb, target_of(words[0], words[1..at]), words[at + 1..])
@@ -179,76 +264,4 @@ fn topic(question: [Text]) -> Words {
 
   // A verb with no other word is itself the name, as in "look at the fire".
   if name.all(word => is_verb(word)) { name } else { name.filter(word => not is_verb(word)) }
-}
-
-pub fn parse(line: Str) -> Command {
-  claim (succeeds and result == :quit) == (words_to_check(line) is ["quit" | "exit"])
-  claim if succeeds and result == :answer_door {
-    every word in words_to_check(line) {
-      word[..] is "answer" | "open" | "front" | "door" | "bell" | "doorbell"
-    }
-  }
-
-  // Leaving and answering the door can't be undone, so each has to be all that the line says.
-  match words_to_check(line) {
-    ["quit" | "exit"] => :quit
-    ["answer" | "door"] => :answer_door
-    ["answer" | "open", "door" | "bell" | "doorbell"] => :answer_door
-    ["answer" | "open", "front", "door"] => :answer_door
-    else => parse_sentence(line)
-  }
-}
-
-const taking_verbs = ["take", "get"]
-const dropping_verbs = ["drop", "put", "leave", "place"]
-const giving_verbs = ["give", "hand", "lend", "offer"]
-
-// Whether the word is a verb that moves, gives or changes something.
-fn is_action(word: Str) -> Bool {
-  taking_verbs.has(word)
-    or dropping_verbs.has(word)
-    or giving_verbs.has(word)
-    or word == "make"
-    or verb_named(word) is not none
-}
-
-fn parse_sentence(line: Str) -> Command {
-  words = words_to_interpret(line)
-  verb = words.first() else return :look
-  rest = words[1..]
-  match verb[..] {
-    "answer" | "door" | "open" | "greet" => fail Advice {
-      text: "“answer” alone lets the next guest in.",
-    }
-    "wait" | "z" => fail Advice { text: "To let time pass, name an evening or press Tab." }
-    "memories" | "remember" | "todo" | "m" => :recall
-    "ask" | "talk" | "examine" | "x" | "look" if guests_named(rest) is [guest, ..] => :ask(guest)
-    "ask" | "talk" => fail Advice { text: "Name a guest, as in “ask Ada”." }
-    "look" | "l" if rest is [] | ["around"] => :look
-    "look" | "l" | "examine" | "x" | "how" | "use" => :examine(topic(words))
-    "history" | "trace" => :history(object_of("trace", rest))
-    "pencil" => parse_pencil(rest) else fail Advice { text: how_to_pencil }
-    "inventory" | "i" | "pockets" => :inventory
-    "hint" => :hint
-    "help" => :help
-    "quit" | "exit" => fail Advice {
-      text: "“quit” alone leaves the game. To walk to a room, name it.",
-    }
-    // This has to come before whatever moves you or a thing, as “Monday, knit scarf” would.
-    _
-      if words.any(word => is_action(word))
-        and names_an_evening(words_to_check(line)) => fail Advice {
-          text: "A command is for tonight. Visit the evening first, and then type the command without it.",
-        }
-    "go" | "walk" | "enter" | "visit" | "travel" => parse_going(rest)
-    _ if destination_named(verb) is not none => parse_going(words)
-    "n" | "s" | "e" | "w" | "north" | "south" | "east" | "west" => fail Advice { text: where_to }
-    _ if taking_verbs.has(verb) => taking(target_of(verb, rest))
-    "pick" if rest.has("up") => taking(target_of("pick up", rest))
-    _ if dropping_verbs.has(verb) => parse_dropping(words)
-    _ if giving_verbs.has(verb) => parse_giving(words)
-    "make" => parse_making(none, words)
-    _ if verb_named(verb) is some(known) => parse_making(known, words)
-    else => fail Advice { text: "You don't know how to “{verb}”. Try “help”." }
-  }
 }
