@@ -1,6 +1,6 @@
 import ./clues
 import ./deduction
-import ./samples { hazy_story, remembers, sample_story, week_of }
+import ./samples { hazy_story, remembers, sample_story, story_of, week_of }
 import ./walkthrough
 
 // The game after these commands, which are separated by commas. It's the sample party, unless one
@@ -68,7 +68,7 @@ test "a memory that “drop all” makes true is announced once, straight after 
   week = week_of([:boat, :wool])
   sighting = remembers(:jun, :monday, 0, :boat, :found(:hall))
   thanks = remembers(:jun, :friday, 1, :wool, :received)
-  var game = Game.new(Story.new(week, [sighting, thanks]) else panic("it can be finished"))
+  var game = Game.new(story_of(week, [sighting, thanks]))
   for line in ["study", "take all", "drop all in hall"] { game.enter(line) }
   expect game.transcript.last_items(3).map(passage => passage.text) == [
     "You leave the boat in the hall.",
@@ -89,8 +89,7 @@ test "a canvas is one thing, and needles are two" {
 }
 
 test "bulbs are given their time in the plural" {
-  var game =
-    Game.new(Story.new(week_of([:bulbs, :trowel]), []) else panic("there's nothing to finish"))
+  var game = Game.new(story_of(week_of([:bulbs, :trowel])))
   for line in ["study", "plant bulbs"] { game.enter(line) }
   expect game.transcript.last()?.text
     == "You tuck the bulbs into the flower bed. They start at once. Give them two evenings."
@@ -511,8 +510,7 @@ test "a command is one slip, however many memories it's refused for" {
     remembers(:jun, :monday, 1, :boat, :found(:study)),
     remembers(:jun, :monday, 2, :vase, :received),
   ]
-  var game =
-    Game.new(Story.new(week_of([:wool, :boat, :vase]), sightings) else panic("it can be finished"))
+  var game = Game.new(story_of(week_of([:wool, :boat, :vase]), sightings))
   for line in ["study", "take all"] { game.enter(line) }
   expect game.transcript.count(passage => passage.voice == :refusal) == 2 and game.tally.slips == 1
 }

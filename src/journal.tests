@@ -1,4 +1,4 @@
-import ./samples { gift_needles, give, leave, make, sample_story, sticks, week_of }
+import ./samples { gift_needles, give, leave, make, sample_story, sticks, story_of, week_of }
 import ./week { Act }
 
 fn after(start: Story, acts: [Act]) -> Story {
@@ -8,12 +8,8 @@ fn after(start: Story, acts: [Act]) -> Story {
   story
 }
 
-fn with_only(forms: [Form]) -> Story {
-  Story.new(week_of(forms), []) else panic("there's nothing to finish")
-}
-
 test "an object's prospects list its recipes, with their tools and waits" {
-  expect prospects(with_only([:paper]), 0, :monday) == [
+  expect prospects(story_of(week_of([:paper])), 0, :monday) == [
     "The paper is in the study.",
     "• build kite with glue, wait 1 evening",
     "  then fly kite",
@@ -23,7 +19,7 @@ test "an object's prospects list its recipes, with their tools and waits" {
 }
 
 test "a life story has every deed, wait and move in order" {
-  story = after(with_only([:bulbs, :trowel]), [
+  story = after(story_of(week_of([:bulbs, :trowel])), [
     make(:monday, 0, :tulips),
     leave(:saturday, 0, :hall),
     make(:friday, 0, :bouquet),

@@ -1,4 +1,4 @@
-import ./samples { gift_needles, sample_story, sticks, week_of, wool }
+import ./samples { gift_needles, sample_story, sticks, story_of, week_of, wool }
 
 test "something that doesn't exist yet leads to its material" {
   var story = sample_story()
@@ -16,7 +16,7 @@ test "a recipe is named by what it makes, or by what it's made from" {
 }
 
 test "“make” doesn't break a thing, or send it up a tree" {
-  story = Story.new(week_of([:vase, :paper]), []) else panic("there's nothing to finish")
+  story = story_of(week_of([:vase, :paper]))
   expect jobs_named(story, none, ["vase"]) == [Job { thing: 0, form: :mended_vase }]
   expect jobs_named(story, none, ["kite"]) == [Job { thing: 1, form: :kite }]
 }

@@ -4,7 +4,7 @@ import ./journal
 import ./memory { Memory }
 import ./prose
 import ./refusal
-import ./samples { leave, make, remembers, week_of }
+import ./samples { leave, make, remembers, story_of, week_of }
 
 // Listed by hand, so that it doesn't share the code's rule.
 const plurals: List<Form> = [
@@ -32,7 +32,7 @@ fn just_made(form: Form, is_gift: Bool) -> (Game, ThingId) {
   }
 
   thing = ThingId(materials.size - 1)
-  story = Story.new(week_of(materials + tools), memories) else panic("it can be finished")
+  story = story_of(week_of(materials + tools), memories)
   var game = Game.new(story)
   for step in route[1..] {
     ready = max(game.story.week.things[thing].latest().ripe_from, game.evening.number())

@@ -1,14 +1,10 @@
-import ./story { Story }
-
-fn story_of(party: Party) -> Story {
-  Story.new(party.week, party.memories) else panic("the planner found no way to finish it")
-}
+import ./samples { story_of }
 
 test "a party's script is allowed at every step, and only its last step ends the story" (
   seed: Seed,
 ) {
   party = generate(seed)
-  var story = story_of(party)
+  var story = story_of(party.week, party.memories)
   while story.at_the_door() is not none { story.answer_door() }
   for act in party.script {
     expect not story.is_happy()
@@ -20,7 +16,7 @@ test "a party's script is allowed at every step, and only its last step ends the
 
 test "the first guest speaks only of a scarf, which doesn't exist yet" (seed: Seed) {
   party = generate(seed)
-  var story = story_of(party)
+  var story = story_of(party.week, party.memories)
   story.answer_door()
   expect story.heard() is [Memory { form: :scarf, fact: :received, .. }]
   expect party.week.things.all(thing => thing.latest().form != :scarf)

@@ -5,13 +5,8 @@ import ./party { Seed }
 import ./planner
 import ./week { Week }
 import ./samples {
-  give, gift_needles, leave, make, needles_origin, paper, remembers, sample_story, scarf_thanks,
-  sticks, week_of, wool,
-}
-
-// The sample's house, with other memories.
-fn remembering(take memories: List<Memory>) -> Story {
-  Story.new(sample_story().week, memories) else panic("it can be finished")
+  gift_needles, give, leave, make, needles_origin, paper, remembers, sample_story, scarf_thanks,
+  sticks, story_of, week_of, wool,
 }
 
 // Why the last of these acts is refused, a passage to a line.
@@ -43,7 +38,7 @@ test "a refusal gives the link to the memory, if that isn't plain" {
 const gift_given_away = give(:saturday, gift_needles, :ada)
 
 test "a tool that a guest will bring back has gone to them, as if it were lent" {
-  story = remembering([
+  story = story_of(sample_story().week, [
     remembers(:ada, :friday, wool, :scarf, :received),
     remembers(:otto, :monday, sticks, :needles, :brought(gift_needles)),
   ])
@@ -53,7 +48,7 @@ test "a tool that a guest will bring back has gone to them, as if it were lent" 
 }
 
 test "a tool's material is needed if you burn it, and isn't if you only make the tool too late" {
-  story = remembering([scarf_thanks, needles_origin])
+  story = story_of(sample_story().week, [scarf_thanks, needles_origin])
   expect refusal_of([gift_given_away, make(:wednesday, sticks, :embers)], story)
     == "That isn't how it happened. You'll be needing that.\n{scarf_quote}"
   expect refusal_of([gift_given_away, make(:wednesday, sticks, :needles)], story)
@@ -73,7 +68,7 @@ test "a gift that's handed back would never have been made" {
 }
 
 test "what can't be done in the house is explained, with no memory quoted" {
-  house = Story.new(week_of([:wool, :bulbs, :trowel]), []) else panic("there's nothing to finish")
+  house = story_of(week_of([:wool, :bulbs, :trowel]))
   planted = make(:wednesday, 1, :tulips)
   expect refusal_of([make(:monday, 0, :scarf)], house)
     == "You need the needles for that, and there's no sign of them on Monday."
@@ -139,7 +134,7 @@ test "the reason for a refusal is true of what was tried and of what's quoted" (
   luck: u32,
 ) {
   rehearsed = party.generate(seed)
-  var story = Story.new(rehearsed.week, rehearsed.memories) else panic("it can be finished")
+  var story = story_of(rehearsed.week, rehearsed.memories)
   var rng = random.new(luck)
   for _ in 0..rng.below(6) { story.answer_door() }
 

@@ -13,6 +13,11 @@ pub fn week_of(forms: [Form]) -> Week {
   week
 }
 
+// A story that the test knows can be finished.
+pub fn story_of(week: Week, memories: [Memory] = [], told: [Clue] = []) -> Story {
+  Story.new(week, memories, told) else panic("it can't be finished, or its clues don't settle it")
+}
+
 pub fn make(evening: Evening, thing: ThingId, form: Form) -> Act {
   Act { evening, thing, change: :deed(:make(form)) }
 }
@@ -46,15 +51,14 @@ pub fn sample_story() -> Story {
   var week = week_of([:wool, :sticks])
   _ = week.add(:needles, :pockets)
   for form in [Form.penknife, Form.paper] { _ = week.add(form, :room(:study)) }
-  Story.new(week, [scarf_thanks, needles_origin, whittling, boat_sighting])
-    else panic("the sample can be finished")
+  story_of(week, [scarf_thanks, needles_origin, whittling, boat_sighting])
 }
 
 // The same, with clues. Otto's can't be worked out until Jun has spoken.
 pub fn hazy_story() -> Story {
-  Story.new(sample_story().week, sample_story().memories, [
+  story_of(sample_story().week, sample_story().memories, [
     Clue { about: 1, says: :later_than(2) },
     Clue { about: 2, says: :same_as(3) },
     Clue { about: 3, says: :not_on(:monday) },
-  ]) else panic("the clues settle every evening")
+  ])
 }

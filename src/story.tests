@@ -3,7 +3,7 @@ import ./party { Seed }
 import ./search
 import ./samples {
   boat_sighting, gift_needles, give, hazy_story, leave, make, needles_origin, paper, sample_story,
-  scarf_thanks, sticks, week_of, whittling, wool,
+  scarf_thanks, sticks, story_of, week_of, whittling, wool,
 }
 
 fn story_after(guests: Int, acts: [Act]) -> Story {
@@ -110,7 +110,7 @@ test "in a whole party, an act is refused just when a search finds no way to fin
   luck: u32,
 ) {
   rehearsed = party.generate(seed)
-  var story = Story.new(rehearsed.week, rehearsed.memories) else panic("it can be finished")
+  var story = story_of(rehearsed.week, rehearsed.memories)
   var rng = random.new(luck)
   for _ in 0..rng.below(6) { story.answer_door() }
   for _ in 0..60 {

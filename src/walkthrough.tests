@@ -9,7 +9,7 @@ import ./memory { Memory }
 import ./names
 import ./passage { Passage }
 import ./prose
-import ./samples { give, leave, make }
+import ./samples { give, leave, make, story_of }
 import ./week { Act }
 
 test "a party's own commands complete it, with nothing refused or misunderstood" (seed: Seed) {
@@ -333,7 +333,7 @@ test "whatever a guest mentions can be asked about, in whatever order the guests
   // Guests come to the door in the order of their first memories.
   var rehearsed = party.generate(seed), rng = random.new(luck)
   rng.shuffle(edit rehearsed.memories)
-  var game = Game.new(Story.new(rehearsed.week, rehearsed.memories) else panic("it has a plan"))
+  var game = Game.new(story_of(rehearsed.week, rehearsed.memories))
   while game.story.at_the_door() is not none {
     game.enter("answer")
     for memory in game.story.heard() { check_mentioned(game, memory) }

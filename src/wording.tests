@@ -6,8 +6,7 @@ import ./game { Game }
 import ./house { Evening, Guest, Room }
 import ./meddler { meddle }
 import ./names
-import ./samples { week_of }
-import ./story { Story }
+import ./samples { story_of, week_of }
 import ./walkthrough
 
 fn words_in(text: Str) -> List<Text> { text.words().map(word => Text(word)) }
@@ -294,7 +293,7 @@ test "what's done to a thing by its name isn't done to its twin in another form"
     each(Form.all.filter(made => made.source() is not none and not made.recipe().verb.is_craft))
   Recipe { verb, source, .. } = form.recipe()
   week = week_of([source, form, :trowel, :glue])
-  game = after(Game.new(Story.new(week, []) else panic("there's nothing to finish")), "study")
+  game = after(Game.new(story_of(week)), "study")
 
   // Only the fired teapot's name fits what it was before, too.
   if form == :teapot {
