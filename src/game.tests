@@ -1,28 +1,8 @@
 import ./clues
 import ./deduction
-import ./samples { hazy_story, remembers, sample_story, story_of, week_of }
+import ./playing { all_in, answer_to, play, played, text_of }
+import ./samples { remembers, sample_story, story_of, week_of }
 import ./walkthrough
-
-// The game after these commands, which are separated by commas. It's the sample party, unless one
-// is given by its number.
-fn played(commands: Str, party: u32? = none, is_hazy: Bool = false) -> Game {
-  var game = if party is some(seed) {
-    walkthrough.prepare(seed, is_hazy).game
-  } else {
-    Game.new(if is_hazy { hazy_story() } else { sample_story() })
-  }
-
-  for line in commands.split(',') { game.enter(line) }
-  game
-}
-
-// What the last of the commands is answered with, a passage to a line.
-fn answer_to(commands: Str, party: u32? = none, is_hazy: Bool = false) -> Text {
-  transcript = played(commands, party, is_hazy).transcript
-  typed =
-    transcript.find_last_where(passage => passage.voice == :typed) else panic("nothing was typed")
-  transcript[typed + 1..].map(passage => passage.text).join("\n")
-}
 
 test "you stay in the same room as the evenings change" {
   game = played("garden, friday")
@@ -68,8 +48,8 @@ test "a memory that “drop all” makes true is announced once, straight after 
   week = week_of([:boat, :wool])
   sighting = remembers(:jun, :monday, 0, :boat, :found(:hall))
   thanks = remembers(:jun, :friday, 1, :wool, :received)
-  var game = Game.new(story_of(week, [sighting, thanks]))
-  for line in ["study", "take all", "drop all in hall"] { game.enter(line) }
+  game =
+    play(Game.new(story_of(week, [sighting, thanks])), ["study", "take all", "drop all in hall"])
   expect game.transcript.last_items(3).map(passage => passage.text) == [
     "You leave the boat in the hall.",
     "✓ Jun's memory of Monday has come true.",
@@ -89,8 +69,7 @@ test "a canvas is one thing, and needles are two" {
 }
 
 test "bulbs are given their time in the plural" {
-  var game = Game.new(story_of(week_of([:bulbs, :trowel])))
-  for line in ["study", "plant bulbs"] { game.enter(line) }
+  game = play(Game.new(story_of(week_of([:bulbs, :trowel]))), ["study", "plant bulbs"])
   expect game.transcript.last()?.text
     == "You tuck the bulbs into the flower bed. They start at once. Give them two evenings."
 }
@@ -166,8 +145,6 @@ test "a refusal quotes the memory, and leaves you where you were" {
   expect answer_to("answer, study, knit mittens").contains("Ada: “Thank you for the scarf!")
   expect played("answer, study, knit mittens").room == :study
 }
-
-const all_in = "answer, answer, answer, answer"
 
 test "a refusal says who has the tool, if it must have been lent by then" {
   knitting = "{all_in}, wednesday, knit scarf"
@@ -437,8 +414,7 @@ test "rubbing out gets the same reply whether or not there was a guess" {
 
 // The command gets this explanation, and nothing else changes.
 fn check_explains(start: Game, line: Str, advice: Str) {
-  var game = copy start
-  game.enter(line)
+  game = play(start, [line])
   expect game.transcript[start.transcript.size + 1..] == [Passage { voice: :aside, text: advice }]
   expect game.story == start.story and game.guesses == start.guesses
   expect game.position() == start.position() and game.tally == start.tally and not game.has_quit
@@ -474,7 +450,7 @@ test "what can't be pencilled in is explained, and changes nothing" {
 
 test "only a hazy party's opening and help mention the pencil" {
   is_hazy = each(false, true)
-  opened = walkthrough.prepare(7, is_hazy).game.transcript.map(passage => passage.text).join("\n")
+  opened = text_of(walkthrough.prepare(7, is_hazy).game.transcript)
   expect opened.contains("Monday, Wednesday or Friday") == is_hazy
     and opened.contains("pencil") == is_hazy
   expect answer_to("help", party: 7, is_hazy: is_hazy).contains("pencil 4") == is_hazy
@@ -510,8 +486,7 @@ test "a command is one slip, however many memories it's refused for" {
     remembers(:jun, :monday, 1, :boat, :found(:study)),
     remembers(:jun, :monday, 2, :vase, :received),
   ]
-  var game = Game.new(story_of(week_of([:wool, :boat, :vase]), sightings))
-  for line in ["study", "take all"] { game.enter(line) }
+  game = play(Game.new(story_of(week_of([:wool, :boat, :vase]), sightings)), ["study", "take all"])
   expect game.transcript.count(passage => passage.voice == :refusal) == 2 and game.tally.slips == 1
 }
 

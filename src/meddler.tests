@@ -4,6 +4,13 @@ import ./game { Game }
 import ./guide
 import ./house { Evening, Room }
 
+// The game after so many of the meddler's commands.
+pub fn meddled(take start: Game, moves: Int, edit rng: random.Rng) -> Game {
+  var game = start
+  for _ in 0..moves { game.enter(meddle(game, edit rng)) }
+  game
+}
+
 // A command that a meddling player might type. It's aimed at what's really in the house, since
 // random words would never get past the parser.
 pub fn meddle(game: Game, edit rng: random.Rng) -> Text {

@@ -2,6 +2,7 @@
 
 import random
 import ./meddler { meddle }
+import ./playing { all_in, play, played }
 import ./samples { hazy_story, sample_story }
 import ./story { Story }
 import ./walkthrough
@@ -56,8 +57,8 @@ test "every obligation of a party fits on an 80 by 24 screen, and is ticked by t
   seed: Seed,
 ) {
   prepared = walkthrough.prepare(seed)
-  var app = App { game: prepared.game, seed }, session = ui.Session.new((80, 24))
-  for line in prepared.commands { app.game.enter(line) }
+  var app = App { game: play(prepared.game, prepared.commands), seed }
+  var session = ui.Session.new((80, 24))
   screen = render(edit session, edit app)
   expect screen.count("│✓ ") == app.game.story.memories.size
   expect screen.contains("It all came true") and screen.contains("The End.")
@@ -125,16 +126,9 @@ test "the game can be played on a screen of any size" (columns: u8, rows: u8, is
   expect app.game.room == :study
 }
 
-// Hazy party 7, after these commands, which are separated by commas.
-fn hazy_app(commands: Str) -> App {
-  var app = App { game: walkthrough.prepare(7, is_hazy: true).game, seed: 7 }
-  for line in commands.split(',') { app.game.enter(line) }
-  app
-}
-
-// Just the pane's headings, marks and numbers.
+// Just the pane's headings, marks and numbers, in hazy party 7 after these commands.
 fn outline(commands: Str) -> Text {
-  var app = hazy_app(commands)
+  var app = App { game: played(commands, party: 7, is_hazy: true), seed: 7 }
   pane_text(edit app)
     .words()
     .filter(word => {
@@ -144,10 +138,9 @@ fn outline(commands: Str) -> Text {
     .join(" ")
 }
 
-const all_in = "answer, answer, answer, answer"
-
 test "the top line says whether the party is hazy" {
-  var app = hazy_app("look"), session = ui.Session.new((80, 24))
+  var app = App { game: played("look", party: 7, is_hazy: true), seed: 7 }
+  var session = ui.Session.new((80, 24))
   expect render(edit session, edit app).lines()[0].trim().ends_with("  hazy party 7")
   expect after_typing("").1.lines()[0].trim().ends_with("  party 1")
 }
@@ -221,11 +214,8 @@ test "at each step of a hazy party, every line of the pane can be read, and is w
 }
 
 test "the fullest pane of the first million parties fits, with all four headings" {
-  var app = App { game: walkthrough.prepare(1547, is_hazy: true).game, seed: 1547 }
-  for line in "{all_in}, pencil 2 mon, pencil 3 wed, pencil 4 fri".split(',') {
-    app.game.enter(line)
-  }
-
+  guessed = "{all_in}, pencil 2 mon, pencil 3 wed, pencil 4 fri"
+  var app = App { game: played(guessed, party: 1547, is_hazy: true), seed: 1547 }
   guesses: List<Evening?> = [none, :monday, :wednesday, :friday]
   expect app.game.story.memories.size == 11
   expect pane_text(edit app) == expected_pane(app.game.story, guesses + List.filled(7, none))

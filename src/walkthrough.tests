@@ -4,10 +4,11 @@ import ./deduction
 import ./forms { Form }
 import ./history { Spot }
 import ./house { Evening, Guest, Room }
-import ./meddler { meddle }
+import ./meddler { meddle, meddled }
 import ./memory { Memory }
 import ./names
 import ./passage { Passage }
+import ./playing { play, reply_to, said_since }
 import ./prose
 import ./samples { give, leave, make, story_of }
 import ./week { Act }
@@ -103,13 +104,13 @@ test "however a player meddles, the rules hold, and the hints then finish the st
     check_command(before, game)
   }
 
-  meddled = game.transcript.size
+  hinted_from = game.transcript.size
   for _ in 0..200 {
     game.enter(guide.hint(game.story, game.position()) else break)
   }
 
   // No hint is refused or misunderstood.
-  for passage in game.transcript[meddled..] {
+  for passage in game.transcript[hinted_from..] {
     expect passage.voice is not :refusal | :aside or passage.text.contains("doorbell is ringing")
   }
 
@@ -133,9 +134,8 @@ fn acts_on_offer(story: Story, evening: Evening) -> List<Act> {
 }
 
 test "whatever the story allows can be typed, and is then done" (seed: Seed, luck: u32, moves: u8) {
-  var start = prepare(seed).game, rng = random.new(luck)
-  for _ in 0..moves % 64 { start.enter(meddle(start, edit rng)) }
-
+  var rng = random.new(luck)
+  start = meddled(prepare(seed).game, moves % 64, edit rng)
   for act in acts_on_offer(start.story, Evening.all[rng.below(Evening.all.size)]) {
     var story = copy start.story
     if story.attempt(act) != :done { continue }
@@ -225,14 +225,15 @@ test "however a player meddles, no quote or history names a hazy evening, or goe
   luck: u32,
   moves: u8,
 ) {
-  var game = prepare(seed, is_hazy: true).game, rng = random.new(luck)
-  for _ in 0..moves % 64 { game.enter(meddle(game, edit rng)) }
-  for line in ["party", "memories"] { game.enter(line) }
+  var rng = random.new(luck)
+  var game = meddled(prepare(seed, is_hazy: true).game, moves % 64, edit rng)
+  game = play(game, ["party", "memories"])
   story = copy game.story
   for guest in story.arrived { game.enter("ask {guest.name}") }
   for thing, life in story.week.things {
     if story.origin_of(thing) is not none { continue }
-    (asked, said) = replies(game, ["history {life.stages[0].form.noun}"])
+    asked = play(game, ["history {life.stages[0].form.noun}"])
+    said = said_since(game, asked)
     game = asked
 
     // What's to come for the object is in the order heard.
@@ -249,23 +250,15 @@ test "however a player meddles, no quote or history names a hazy evening, or goe
   for said in game.transcript { check_gives_nothing_away(said) }
 }
 
-// The game after these commands, and all that they were answered with.
-fn replies(start: Game, commands: [Text]) -> (Game, List<Passage>) {
-  var game = copy start
-  for line in commands { game.enter(line) }
-  (game, game.transcript[start.transcript.size..].filter(passage => passage.voice != :typed))
-}
-
 fn check_same(start: Game, line: Text, commands: [Text]) {
-  (game, said) = replies(start, [line])
-  (model, expected) = replies(start, commands)
-  expect said == expected
+  (game, model) = (play(start, [line]), play(start, commands))
+  expect said_since(start, game) == said_since(start, model)
   expect game.story == model.story and game.position() == model.position()
 }
 
 fn check_only_says(start: Game, line: Text, advice: Str) {
-  (game, said) = replies(start, [line])
-  expect said == [Passage { voice: :aside, text: advice }]
+  game = play(start, [line])
+  expect said_since(start, game) == [Passage { voice: :aside, text: advice }]
   expect game.story == start.story and game.position() == start.position()
 }
 
@@ -275,9 +268,8 @@ test "every verb that moves things understands “all” and “everything”" (
   moves: u8,
   room: Room?,
 ) {
-  var game = prepare(seed).game, rng = random.new(luck)
-  for _ in 0..moves { game.enter(meddle(game, edit rng)) }
-
+  var rng = random.new(luck)
+  game = meddled(prepare(seed).game, moves, edit rng)
   one_by_one = game.story.things_at(game.evening, :pockets)
     .map(thing => guide.final_command(game.story, leave(game.evening, thing, room else game.room)))
   place = if room is some(named) { " in the {named.name}" } else { "" }
@@ -312,9 +304,7 @@ test "every verb that moves things understands “all” and “everything”" (
 fn check_mentioned(game: Game, memory: Memory) {
   name = names.with_article(game.story, memory.thing, memory.form.noun)
   if game.story.has_appeared(memory.thing) {
-    for verb in ["how", "history"] {
-      expect replies(game, ["{verb} {name}"]).1[0].voice == :narrator
-    }
+    for verb in ["how", "history"] { expect reply_to(game, "{verb} {name}")[0].voice == :narrator }
 
     return
   }
@@ -364,11 +354,10 @@ fn makings_in_hand(game: Game, form: Form) -> List<Text> {
 }
 
 test "“all you have” is just what you have toward the recipe" (seed: Seed, luck: u32, moves: u8) {
-  var game = prepare(seed).game, rng = random.new(luck)
-  for _ in 0..moves { game.enter(meddle(game, edit rng)) }
-
+  var rng = random.new(luck)
+  game = meddled(prepare(seed).game, moves, edit rng)
   for form in Form.all.filter(each => each.source() is not none) {
-    reply = replies(game, ["{form.recipe().verb.name} {form.object_noun()}"]).1[0].text
+    reply = reply_to(game, "{form.recipe().verb.name} {form.object_noun()}")[0].text
     listed = reply.cut_text("all you have is ").1 else continue
     expect listed == "{names.series(makings_in_hand(game, form))}."
   }
@@ -379,9 +368,8 @@ test "a stray word beside a thing's name gets a question about that thing, and c
   luck: u32,
   moves: u8,
 ) {
-  var game = prepare(seed).game, rng = random.new(luck)
-  for _ in 0..moves % 64 { game.enter(meddle(game, edit rng)) }
-
+  var rng = random.new(luck)
+  game = meddled(prepare(seed).game, moves % 64, edit rng)
   strays = ["quickly", "for me", "can we", "on Monday", "and so on"]
   for thing in game.story.week.ids().filter(id => game.story.has_appeared(id)) {
     first = game.story.week.things[thing].stages[0].form

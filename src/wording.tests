@@ -4,8 +4,9 @@ import random
 import ./forms { Form, Recipe, Verb }
 import ./game { Game }
 import ./house { Evening, Guest, Room }
-import ./meddler { meddle }
+import ./meddler { meddled }
 import ./names
+import ./playing { play, reply_to, text_of }
 import ./samples { story_of, week_of }
 import ./walkthrough
 
@@ -45,21 +46,15 @@ fn dressed(line: Str, edit rng: random.Rng) -> Text {
 }
 
 fn part_played(seed: u32, edit rng: random.Rng) -> Game {
-  var game = walkthrough.prepare(seed, rng.chance(0.5)).game
-  for _ in 0..rng.below(30) { game.enter(meddle(game, edit rng)) }
-  game
-}
-
-fn after(start: Game, line: Str) -> Game {
-  var game = copy start
-  game.enter(line)
-  game
+  start = walkthrough.prepare(seed, rng.chance(0.5)).game
+  moves = rng.below(30)
+  meddled(start, moves, edit rng)
 }
 
 // The line changes nothing, and just gets advice that has these words in it. It panics where an
 // `expect` wouldn't say which line was drawn.
 fn check_only_advises(start: Game, line: Str, advice: Str) {
-  game = after(start, line)
+  game = play(start, [line])
   said = game.transcript[start.transcript.size + 1..]
   reply = said.map(passage => passage.text).join(" ")
   if game.has_quit { panic("“{line}” ended the game") }
@@ -75,11 +70,11 @@ test "the game ends just when that's all that the line asks" (seed: u32, luck: u
   var rng = random.new(luck)
   game = part_played(seed, edit rng)
   for word in vocabulary {
-    expect after(game, dressed(word, edit rng)).has_quit == (word[..] is "quit" | "exit")
+    expect play(game, [dressed(word, edit rng)]).has_quit == (word[..] is "quit" | "exit")
     quit = pick(["quit", "exit"], edit rng)
     check_only_advises(game, dressed("{quit} {word}", edit rng), "“quit” alone")
-    expect not after(game, "{word} {quit}").has_quit
-    expect not after(game, "{word} {pick(vocabulary, edit rng)}").has_quit
+    expect not play(game, ["{word} {quit}"]).has_quit
+    expect not play(game, ["{word} {pick(vocabulary, edit rng)}"]).has_quit
   }
 }
 
@@ -88,9 +83,9 @@ const door_lines = words_in("answer door")
 
 test "the door is answered just when that's all that the line asks" (seed: u32, luck: u32) {
   var rng = random.new(luck)
-  game = after(walkthrough.prepare(seed).game, "monday")
+  game = play(walkthrough.prepare(seed).game, ["monday"])
   for line in door_lines {
-    answered = after(game, dressed(line, edit rng))
+    answered = play(game, [dressed(line, edit rng)])
     expect answered.evening == :saturday and answered.story.arrived.size == 2
   }
 
@@ -104,7 +99,7 @@ test "the door is answered just when that's all that the line asks" (seed: u32, 
 
     // Whatever a line begins with, nobody else comes in unless it's to object.
     other = Text("{word} {pick(["", "door", pick(vocabulary, edit rng)], edit rng)}".trim())
-    tried = after(game, other)
+    tried = play(game, [other])
     expect tried.story.arrived.size == 1
       or door_lines.has(other)
       or tried.transcript.any(passage => passage.voice == :refusal)
@@ -115,11 +110,11 @@ test "the door is answered just when that's all that the line asks" (seed: u32, 
 fn with_both_gifts(seed: u32, edit rng: random.Rng) -> Game {
   var game = part_played(seed, edit rng)
   while game.story.at_the_door() is not none { game.enter("answer") }
-  after(game, pick(Evening.all, edit rng).name)
+  play(game, [pick(Evening.all, edit rng).name])
 }
 
 fn check_same(start: Game, line: Str, plain: Str) {
-  (game, model) = (after(start, line), after(start, plain))
+  (game, model) = (play(start, [line]), play(start, [plain]))
   said = start.transcript.size + 1
   if game.transcript[said..] != model.transcript[said..] {
     panic("“{line}” isn't read as “{plain}”")
@@ -146,7 +141,7 @@ test "a gift is the one that it's said to be from, and goes to the one guest tha
       (give, to) = (pick(giving_verbs, edit rng), guest.title)
       for line in ["{give} {to} {name}", "{give} {name} to {to}", "{give} to {to} {name}"] {
         check_same(game, dressed(line, edit rng), "give {plain} to {to}")
-        for thing, life in after(game, line).story.week.things {
+        for thing, life in play(game, [line]).story.week.things {
           expect life == game.story.week.things[thing]
             or (thing == gift and life.latest().owner == guest)
         }
@@ -226,9 +221,7 @@ test "a recipe with a tool can be typed just as “how” words it" (seed: u32) 
   var game = copy start
   for step in commands {
     if step.cut(' ') is (verb, some(object)) and making_verbs.has(verb) {
-      told = after(game, "how {object}").transcript[game.transcript.size + 1..]
-        .map(passage => passage.text)
-        .join("\n")
+      told = text_of(reply_to(game, "how {object}"))
       noun = object.words().last() else panic("a recipe has an object")
       if told.cut_text(" {verb} {noun} with ").1 is some(rest) {
         check_same(game, "{step} with {rest.cut('\n').0}", step)
@@ -241,7 +234,7 @@ test "a recipe with a tool can be typed just as “how” words it" (seed: u32) 
 
 test "you and your things go to the one room or evening that's named, or else nowhere" (luck: u32) {
   var rng = random.new(luck)
-  game = after(walkthrough.prepare(7).game, "take all")
+  game = play(walkthrough.prepare(7).game, ["take all"])
   places = Room.all.map(room => room.name) + Evening.all.map(evening => evening.name)
   for place in places {
     go = pick(["", "go to", "walk back to", "enter", "visit", "travel to"], edit rng)
@@ -263,7 +256,7 @@ test "a recipe uses the things that are named for it, or none" (seed: u32, luck:
   for step in commands {
     things = copy game.story.week.things
     if step.cut(' ') is (verb, some(_)) and making_verbs.has(verb) {
-      done = after(game, step).story.week.things
+      done = play(game, [step]).story.week.things
       made = game.story.week.ids().first_where(id => done[id] != things[id])
         else panic("“{step}” did nothing")
       form = done[made].latest().form
@@ -293,7 +286,7 @@ test "what's done to a thing by its name isn't done to its twin in another form"
     each(Form.all.filter(made => made.source() is not none and not made.recipe().verb.is_craft))
   Recipe { verb, source, .. } = form.recipe()
   week = week_of([source, form, :trowel, :glue])
-  game = after(Game.new(story_of(week)), "study")
+  game = play(Game.new(story_of(week)), ["study"])
 
   // Only the fired teapot's name fits what it was before, too.
   if form == :teapot {

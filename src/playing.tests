@@ -1,0 +1,44 @@
+// Typing lines into a game, for tests.
+import ./game { Game }
+import ./passage { Passage }
+import ./samples { hazy_story, sample_story }
+import ./walkthrough
+
+// In a generated party, this lets in everyone who's still outside.
+pub const all_in = "answer, answer, answer, answer"
+
+// The game after these lines.
+pub fn play(take start: Game, lines: [Text]) -> Game {
+  var game = start
+  for line in lines { game.enter(line) }
+  game
+}
+
+// A new game after these commands, which are separated by commas. It's the sample party, unless one
+// is given by its number.
+pub fn played(commands: Str, party: u32? = none, is_hazy: Bool = false) -> Game {
+  start = if party is some(seed) {
+    walkthrough.prepare(seed, is_hazy).game
+  } else {
+    Game.new(if is_hazy { hazy_story() } else { sample_story() })
+  }
+
+  play(start, commands.split(',').map(line => Text(line)))
+}
+
+// What the last of those commands is answered with, a passage to a line.
+pub fn answer_to(commands: Str, party: u32? = none, is_hazy: Bool = false) -> Text {
+  transcript = played(commands, party, is_hazy).transcript
+  typed =
+    transcript.find_last_where(passage => passage.voice == :typed) else panic("nothing was typed")
+  text_of(transcript[typed + 1..])
+}
+
+// All that the game has said since it was at `start`.
+pub fn said_since(start: Game, game: Game) -> List<Passage> {
+  game.transcript[start.transcript.size..].filter(passage => passage.voice != :typed)
+}
+
+pub fn reply_to(start: Game, line: Str) -> List<Passage> { said_since(start, play(start, [line])) }
+
+pub fn text_of(said: [Passage]) -> Text { said.map(passage => passage.text).join("\n") }
