@@ -21,10 +21,10 @@ pub type Game {
   pub readonly room: Room = :parlour,
   pub readonly transcript: List<Passage> = [],
   pub readonly has_quit: Bool = false,
-  announced: List<Memory> = [],        // those that the player has been told have come true
-  guesses: Map<Int, Evening> = Map(),  // pencilled in, by the memory's number
-  tally: Tally = Tally {},
-  has_slipped: Bool = false,  // in this command, since “take all” can be refused more than once
+  pub readonly guesses: Map<Int, Evening> = Map(),  // pencilled in, by the memory's number
+  pub readonly tally: Tally = Tally {},
+  announced: List<Memory> = [],  // those that the player has been told have come true
+  has_slipped: Bool = false,     // in this command, since “take all” can be refused more than once
 }
   // A memory is announced only when it's been heard and has come true. The end is told once, with
   // the last of them.

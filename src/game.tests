@@ -1,6 +1,6 @@
 import ./clues
 import ./deduction
-import ./playing { all_in, answer_to, play, played, text_of }
+import ./playing { all_in, answer_to, check_does_nothing, play, played, text_of }
 import ./samples { remembers, sample_story, story_of, week_of }
 import ./walkthrough
 
@@ -412,36 +412,28 @@ test "rubbing out gets the same reply whether or not there was a guess" {
     == "You leave memory 2 under “Sometime”, with no guess."
 }
 
-// The command gets this explanation, and nothing else changes.
-fn check_explains(start: Game, line: Str, advice: Str) {
-  game = play(start, [line])
-  expect game.transcript[start.transcript.size + 1..] == [Passage { voice: :aside, text: advice }]
-  expect game.story == start.story and game.guesses == start.guesses
-  expect game.position() == start.position() and game.tally == start.tally and not game.has_quit
-}
-
 test "what can't be pencilled in is explained, and changes nothing" {
   game = played("{all_in}, pencil 4 mon, monday, study, paint portrait", party: 7, is_hazy: true)
-  check_explains(
+  check_does_nothing(
     game,
     "pencil 4 {each("saturday", "party")}",
     "Saturday is the party. Guess Monday, Wednesday or Friday.",
   )
   for day in ["monday", "friday", ""] {
     for number in [9, 0, -1, Int.min_value()] {
-      check_explains(game, "pencil {number} {day}", "You haven't heard a memory {number}.")
+      check_does_nothing(game, "pencil {number} {day}", "You haven't heard a memory {number}.")
     }
 
-    check_explains(game, "pencil 1 {day}", "There's no need to guess: Priya said Monday.")
-    check_explains(game, "pencil 8 {day}", "Memory 8 has already come true.")
+    check_does_nothing(game, "pencil 1 {day}", "There's no need to guess: Priya said Monday.")
+    check_does_nothing(game, "pencil 8 {day}", "Memory 8 has already come true.")
   }
 
-  check_explains(
+  check_does_nothing(
     played("answer", party: 7, is_hazy: true),
     "pencil 3 monday",
     "You haven't heard a memory 3.",
   )
-  check_explains(
+  check_does_nothing(
     played("answer", party: 7),
     "pencil 2 friday",
     "There's nothing to guess, as these guests name their evenings. Start with --hazy for some who don't.",
@@ -504,7 +496,7 @@ test "README.md's clue is party 7's" {
 }
 
 test "“exit study” and “quit knitting” don't end the game" {
-  check_explains(
+  check_does_nothing(
     played("enter study", party: 7),
     each("exit study", "quit knitting", "exit out"),
     "“quit” alone leaves the game. To walk to a room, name it.",
@@ -518,11 +510,11 @@ test "“open the jam”, “greet Priya” and “wait” don't answer the door
   monday = "{two_gifts}, monday"
   game = played(monday, party: 7)
   for line in ["open the jam", "greet Priya", "answer Priya", "open", "greet"] {
-    check_explains(game, line, "“answer” alone lets the next guest in.")
+    check_does_nothing(game, line, "“answer” alone lets the next guest in.")
   }
 
   for line in ["wait", "z", "wait 1 evening"] {
-    check_explains(game, line, "To let time pass, name an evening or press Tab.")
+    check_does_nothing(game, line, "To let time pass, name an evening or press Tab.")
   }
 
   expect answer_to("{monday}, open the door", party: 7)
@@ -540,7 +532,7 @@ test "“the present from Jun” is Jun's jam, and isn't for Jun" {
 }
 
 test "“from Mabel” never says who gets a thing" {
-  check_explains(
+  check_does_nothing(
     played(two_gifts, party: 7),
     each("give the spoon from Mabel", "give Mabel the spoon to Jun"),
     "To whom? Say “give” with a thing and one guest's name.",
@@ -552,11 +544,11 @@ test "“from Mabel” never says who gets a thing" {
 test "a guest's name alone isn't their gift" {
   party = played(two_gifts, party: 7)
   advice = "Name the thing, and not just a guest."
-  check_explains(party, "give Mabel to Priya", "What do you want to give? {advice}")
-  check_explains(party, "give Priya to the wool", "What do you want to give? {advice}")
-  check_explains(party, "drop Mabel", "What do you want to drop? {advice}")
+  check_does_nothing(party, "give Mabel to Priya", "What do you want to give? {advice}")
+  check_does_nothing(party, "give Priya to the wool", "What do you want to give? {advice}")
+  check_does_nothing(party, "drop Mabel", "What do you want to drop? {advice}")
   monday = played("{two_gifts}, monday", party: 7)
-  check_explains(monday, "eat Jun", "What do you want to eat? {advice}")
+  check_does_nothing(monday, "eat Jun", "What do you want to eat? {advice}")
   expect answer_to("{two_gifts}, monday, eat the jam from Jun", party: 7)
     .starts_with("You eat the jam")
 }
@@ -570,14 +562,14 @@ test "a scarf that's to be knitted on Monday isn't knitted on Saturday" {
     "knit scarf on monday",
     "knit scarf with needles on saturday",
   )
-  check_explains(walkthrough.prepare(7).game, line, visit_first)
+  check_does_nothing(walkthrough.prepare(7).game, line, visit_first)
   expect answer_to("{line}, monday, knit scarf with needles", party: 7)
     .ends_with("knit until there's a scarf.")
 }
 
 test "naming the right evening in a hazy party isn't a slip" {
   painting = "paint portrait with brush on monday"
-  check_explains(played("{all_in}, study", party: 7, is_hazy: true), painting, visit_first)
+  check_does_nothing(played("{all_in}, study", party: 7, is_hazy: true), painting, visit_first)
   solution = walkthrough.prepare(7).commands[4..].join(", ")
   expect hazy_answer_to("{all_in}, study, {painting}, {solution}")
     .contains("You never put a foot wrong.")
@@ -594,10 +586,10 @@ test "every command in “help” is understood" {
 test "a line with two evenings or rooms in it asks for one" {
   game = walkthrough.prepare(7).game
   for line in ["go from monday to friday", "study on monday", "go from the garden to the hall"] {
-    check_explains(game, line, "Name just one room, or one evening.")
+    check_does_nothing(game, line, "Name just one room, or one evening.")
   }
 
-  check_explains(
+  check_does_nothing(
     game,
     "leave wool in study and needles in garden",
     "Name just one thing, and one room to leave it in.",
@@ -605,7 +597,7 @@ test "a line with two evenings or rooms in it asks for one" {
 }
 
 test "a recipe isn't done with other things than those that are named after “with”" {
-  check_explains(
+  check_does_nothing(
     played("answer, hall", party: 7),
     each("bake cake with plums", "bake cake with the penknife", "bake cake with new spoon"),
     "That would use the flour and Mabel's spoon. If you mean that, type “bake cake”.",
@@ -616,7 +608,7 @@ test "a recipe isn't done with other things than those that are named after “w
 }
 
 test "“the runny jam” isn't Jun's, which has set" {
-  check_explains(
+  check_does_nothing(
     played("{two_gifts}, kitchen, boil jam, drop new jam, study", party: 7),
     "eat runny jam",
     "That would use Jun's jam. If you mean that, type “eat old jam”.",

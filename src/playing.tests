@@ -1,4 +1,4 @@
-// Typing lines into a game, for tests.
+// Typing lines into a game, and judging what they did, for tests.
 import ./game { Game }
 import ./passage { Passage }
 import ./samples { hazy_story, sample_story }
@@ -42,3 +42,24 @@ pub fn said_since(start: Game, game: Game) -> List<Passage> {
 pub fn reply_to(start: Game, line: Str) -> List<Passage> { said_since(start, play(start, [line])) }
 
 pub fn text_of(said: [Passage]) -> Text { said.map(passage => passage.text).join("\n") }
+
+// The line gets just this advice, and nothing else changes.
+pub fn check_does_nothing(start: Game, line: Str, advice: Str) {
+  check_line(start, line, start, [Passage { voice: :aside, text: advice }])
+}
+
+// The line gets the same reply as these plainer ones, and has the same effect.
+pub fn check_same(start: Game, line: Str, plain: [Text]) {
+  model = play(start, plain)
+  check_line(start, line, model, said_since(start, model))
+}
+
+// The line gets this reply, and leaves the game like `model`. Both sides name the line, so that a
+// failure says which one was drawn.
+fn check_line(start: Game, line: Str, model: Game, reply: [Passage]) {
+  game = play(start, [line])
+  expect (line, game.transcript[start.transcript.size + 1..]) == (line, reply)
+  expect (line, game.position(), game.has_quit) == (line, model.position(), false)
+  expect (line, game.guesses, game.tally) == (line, model.guesses, model.tally)
+  expect (line, game.story) == (line, model.story)
+}

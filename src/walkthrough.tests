@@ -8,7 +8,7 @@ import ./meddler { meddle, meddled }
 import ./memory { Memory }
 import ./names
 import ./passage { Passage }
-import ./playing { play, reply_to, said_since }
+import ./playing { check_does_nothing, check_same, play, reply_to, said_since }
 import ./prose
 import ./samples { give, leave, make, story_of }
 import ./week { Act }
@@ -250,18 +250,6 @@ test "however a player meddles, no quote or history names a hazy evening, or goe
   for said in game.transcript { check_gives_nothing_away(said) }
 }
 
-fn check_same(start: Game, line: Text, commands: [Text]) {
-  (game, model) = (play(start, [line]), play(start, commands))
-  expect said_since(start, game) == said_since(start, model)
-  expect game.story == model.story and game.position() == model.position()
-}
-
-fn check_only_says(start: Game, line: Text, advice: Str) {
-  game = play(start, [line])
-  expect said_since(start, game) == [Passage { voice: :aside, text: advice }]
-  expect game.story == start.story and game.position() == start.position()
-}
-
 test "every verb that moves things understands “all” and “everything”" (
   seed: Seed,
   luck: u32,
@@ -283,7 +271,7 @@ test "every verb that moves things understands “all” and “everything”" (
       "put {all} down",
     ] {
       if one_by_one.is_empty() {
-        check_only_says(game, dropping + place, "You have nothing in your pockets.")
+        check_does_nothing(game, dropping + place, "You have nothing in your pockets.")
       } else {
         check_same(game, dropping + place, one_by_one)
       }
@@ -294,8 +282,8 @@ test "every verb that moves things understands “all” and “everything”" (
     }
 
     for verb in ["give", "hand", "lend", "offer"] {
-      check_only_says(game, "{verb} {all} to {guest}", "Give one thing at a time.")
-      check_only_says(game, "{verb} {guest} {all}", "Give one thing at a time.")
+      check_does_nothing(game, "{verb} {all} to {guest}", "Give one thing at a time.")
+      check_does_nothing(game, "{verb} {guest} {all}", "Give one thing at a time.")
     }
   }
 }
@@ -312,7 +300,7 @@ fn check_mentioned(game: Game, memory: Memory) {
   origin = game.story.origin_of(memory.thing) else panic("only a gift can be absent")
   advice = "{origin.guest.title} is still outside, with the {origin.form.noun}. Type “answer”."
   for verb in ["how", "history", "take", "drop", "give Ada", memory.form.recipe().verb.name] {
-    check_only_says(game, "{verb} {name}", advice)
+    check_does_nothing(game, "{verb} {name}", advice)
   }
 }
 
@@ -384,7 +372,7 @@ test "a stray word beside a thing's name gets a question about that thing, and c
           "Do you mean the {noun}? Name just one thing, with no other words."
         }
 
-        check_only_says(game, "{verb} {name}", advice)
+        check_does_nothing(game, "{verb} {name}", advice)
       }
     }
   }

@@ -3,12 +3,14 @@
 import random
 import ./forms { Form, Recipe, Verb }
 import ./game { Game }
+import ./history { Spot }
 import ./house { Evening, Guest, Room }
 import ./meddler { meddled }
 import ./names
-import ./playing { play, reply_to, text_of }
+import ./playing { check_does_nothing, check_same, play, reply_to, text_of }
 import ./samples { story_of, week_of }
 import ./walkthrough
+import ./week { ThingId }
 
 fn words_in(text: Str) -> List<Text> { text.words().map(word => Text(word)) }
 
@@ -31,6 +33,37 @@ const vocabulary = verbs
   + Evening.all.map(evening => Text(evening.name))
   + Guest.all.map(guest => Text(guest.name))
 
+const quit_alone = "“quit” alone leaves the game. To walk to a room, name it."
+const answer_alone = "“answer” alone lets the next guest in."
+const press_tab = "To let time pass, name an evening or press Tab."
+const to_whom = "To whom? Say “give” with a thing and one guest's name."
+const one_place = "Name just one room, or one evening."
+const one_room = "Name just one thing, and one room to leave it in."
+
+const visit_first =
+  "A command is for tonight. Visit the evening first, and then type the command without it."
+
+fn name_the_thing(verb: Str) -> Text {
+  "What do you want to {verb}? Name the thing, and not just a guest."
+}
+
+// The advice for a line that names something else than the command would use to make this form.
+fn would_use(game: Game, thing: ThingId, form: Form, command: Str) -> Text {
+  var used: List<ThingId> = [thing]
+  if form.tool() is some(tool) {
+    at_hand = game.story.tools_on(game.evening, tool).first_where(each => {
+      [Spot.pockets, :room(game.room)].any(
+        spot => game.story.things_at(game.evening, spot).has(each)
+      )
+    })
+
+    used.push(at_hand else panic("“{command}” has no tool"))
+  }
+
+  listed = used.map(each => names.name_on(game.story, each, game.evening)).join(" and ")
+  "That would use {listed}. If you mean that, type “{command}”."
+}
+
 fn pick<T: Copy>(options: [T], edit rng: random.Rng) -> T { options[rng.below(options.size)] }
 
 // The same line, with some of what's ignored: capitals, articles, “please” and punctuation.
@@ -51,28 +84,13 @@ fn part_played(seed: u32, edit rng: random.Rng) -> Game {
   meddled(start, moves, edit rng)
 }
 
-// The line changes nothing, and just gets advice that has these words in it. It panics where an
-// `expect` wouldn't say which line was drawn.
-fn check_only_advises(start: Game, line: Str, advice: Str) {
-  game = play(start, [line])
-  said = game.transcript[start.transcript.size + 1..]
-  reply = said.map(passage => passage.text).join(" ")
-  if game.has_quit { panic("“{line}” ended the game") }
-  if game.story != start.story or game.position() != start.position() {
-    panic("“{line}” did something: {reply}")
-  }
-
-  if not reply.contains(advice) { panic("“{line}” got the wrong advice: {reply}") }
-  expect said is [only] and only.voice == :aside
-}
-
 test "the game ends just when that's all that the line asks" (seed: u32, luck: u32) {
   var rng = random.new(luck)
   game = part_played(seed, edit rng)
   for word in vocabulary {
     expect play(game, [dressed(word, edit rng)]).has_quit == (word[..] is "quit" | "exit")
     quit = pick(["quit", "exit"], edit rng)
-    check_only_advises(game, dressed("{quit} {word}", edit rng), "“quit” alone")
+    check_does_nothing(game, dressed("{quit} {word}", edit rng), quit_alone)
     expect not play(game, ["{word} {quit}"]).has_quit
     expect not play(game, ["{word} {pick(vocabulary, edit rng)}"]).has_quit
   }
@@ -92,10 +110,10 @@ test "the door is answered just when that's all that the line asks" (seed: u32, 
   for word in vocabulary + [""] {
     line = Text("{pick(door_lines + ["open", "greet", "open front"], edit rng)} {word}".trim())
     if not door_lines.has(line) {
-      check_only_advises(game, dressed(line, edit rng), "“answer”")
+      check_does_nothing(game, dressed(line, edit rng), answer_alone)
     }
 
-    check_only_advises(game, dressed("{pick(["wait", "z"], edit rng)} {word}", edit rng), "Tab")
+    check_does_nothing(game, dressed("{pick(["wait", "z"], edit rng)} {word}", edit rng), press_tab)
 
     // Whatever a line begins with, nobody else comes in unless it's to object.
     other = Text("{word} {pick(["", "door", pick(vocabulary, edit rng)], edit rng)}".trim())
@@ -113,16 +131,6 @@ fn with_both_gifts(seed: u32, edit rng: random.Rng) -> Game {
   play(game, [pick(Evening.all, edit rng).name])
 }
 
-fn check_same(start: Game, line: Str, plain: Str) {
-  (game, model) = (play(start, [line]), play(start, [plain]))
-  said = start.transcript.size + 1
-  if game.transcript[said..] != model.transcript[said..] {
-    panic("“{line}” isn't read as “{plain}”")
-  }
-
-  expect game.story == model.story and game.position() == model.position()
-}
-
 test "a gift is the one that it's said to be from, and goes to the one guest that it's for" (
   seed: u32,
   luck: u32,
@@ -134,13 +142,13 @@ test "a gift is the one that it's said to be from, and goes to the one guest tha
     noun = pick([origin.form.noun, "present", "gift"], edit rng)
     (name, plain) = ("{noun} from {origin.guest.title}", "{origin.guest.title}'s {noun}")
     for verb in moving_verbs + making_verbs + words_in("examine look how history") {
-      check_same(game, dressed("{verb} {name}", edit rng), "{verb} {plain}")
+      check_same(game, dressed("{verb} {name}", edit rng), ["{verb} {plain}"])
     }
 
     for guest in Guest.all {
       (give, to) = (pick(giving_verbs, edit rng), guest.title)
       for line in ["{give} {to} {name}", "{give} {name} to {to}", "{give} to {to} {name}"] {
-        check_same(game, dressed(line, edit rng), "give {plain} to {to}")
+        check_same(game, dressed(line, edit rng), ["give {plain} to {to}"])
         for thing, life in play(game, [line]).story.week.things {
           expect life == game.story.week.things[thing]
             or (thing == gift and life.latest().owner == guest)
@@ -155,7 +163,7 @@ test "a gift is the one that it's said to be from, and goes to the one guest tha
         "{give} {noun} to {to} {other}",
         "{give} {to} and {other} {plain}",
       ] {
-        check_only_advises(game, dressed(line, edit rng), "To whom?")
+        check_does_nothing(game, dressed(line, edit rng), to_whom)
       }
     }
   }
@@ -174,13 +182,13 @@ test "nothing is moved, given or changed for just a guest's name" (seed: u32, lu
       }
 
       line = "{verb} {pick(spellings, edit rng)}{pick(endings, edit rng)}"
-      check_only_advises(game, dressed(line, edit rng), "What do you want to")
+      check_does_nothing(game, dressed(line, edit rng), name_the_thing(verb.trim_suffix(" down")))
     }
 
     for other in game.story.arrived {
       (give, name) = (pick(giving_verbs, edit rng), pick(spellings, edit rng))
-      check_only_advises(game, "{give} {name} to {other.title}", "What do you want to")
-      check_only_advises(game, "{give} {other.title} {name}", "What do you want to")
+      check_does_nothing(game, "{give} {name} to {other.title}", name_the_thing(give))
+      check_does_nothing(game, "{give} {other.title} {name}", name_the_thing(give))
     }
   }
 }
@@ -207,7 +215,7 @@ test "a line that would move, give or change something does nothing if it names 
         for at in 0..=words_in(line).size {
           var words = words_in(line)
           words.insert(at, pick(evening_phrases, edit rng))
-          check_only_advises(game, dressed(words.join(" "), edit rng), "Visit the evening first")
+          check_does_nothing(game, dressed(words.join(" "), edit rng), visit_first)
         }
       }
     }
@@ -224,7 +232,7 @@ test "a recipe with a tool can be typed just as “how” words it" (seed: u32) 
       told = text_of(reply_to(game, "how {object}"))
       noun = object.words().last() else panic("a recipe has an object")
       if told.cut_text(" {verb} {noun} with ").1 is some(rest) {
-        check_same(game, "{step} with {rest.cut('\n').0}", step)
+        check_same(game, "{step} with {rest.cut('\n').0}", [step])
       }
     }
 
@@ -238,13 +246,13 @@ test "you and your things go to the one room or evening that's named, or else no
   places = Room.all.map(room => room.name) + Evening.all.map(evening => evening.name)
   for place in places {
     go = pick(["", "go to", "walk back to", "enter", "visit", "travel to"], edit rng)
-    check_same(game, dressed("{go} {place}", edit rng), place)
-    check_same(game, "{go} {place} {pick(["again", "evening", place], edit rng)}", place)
+    check_same(game, dressed("{go} {place}", edit rng), [place])
+    check_same(game, "{go} {place} {pick(["again", "evening", place], edit rng)}", [place])
     for other in places.filter(each => each != place) + ["tuesday"] {
       both = "{place} {pick(["", "to", "on", "from", "and needles in"], edit rng)} {other}"
-      check_only_advises(game, dressed("{go} {both}", edit rng), "Name just one")
-      advice = if both.contains("day") { "Visit the evening first" } else { "Name just one" }
-      check_only_advises(game, "leave {pick(["wool", "all"], edit rng)} in {both}", advice)
+      check_does_nothing(game, dressed("{go} {both}", edit rng), one_place)
+      advice = if both.contains("day") { visit_first } else { one_room }
+      check_does_nothing(game, "leave {pick(["wool", "all"], edit rng)} in {both}", advice)
     }
   }
 }
@@ -268,11 +276,12 @@ test "a recipe uses the things that are named for it, or none" (seed: u32, luck:
         is_namesake = name.starts_with("the ")
           and "{form.noun} {form.recipe().source.noun}".words().has(named.short_noun())
         if thing == made {
-          check_same(game, "{step} with {name}", step)
+          check_same(game, "{step} with {name}", [step])
         } else if named != form.tool()
             and not is_namesake
             and (named.kind != :tool or form.tool() is not none) {
-          check_only_advises(game, dressed("{step} with {name}", edit rng), "type “{step}”")
+          advice = would_use(game, made, form, step)
+          check_does_nothing(game, dressed("{step} with {name}", edit rng), advice)
         }
       }
     }
@@ -290,8 +299,9 @@ test "what's done to a thing by its name isn't done to its twin in another form"
 
   // Only the fired teapot's name fits what it was before, too.
   if form == :teapot {
-    return check_same(game, "fire teapot", "fire unfired teapot")
+    return check_same(game, "fire teapot", ["fire unfired teapot"])
   }
 
-  check_only_advises(game, "{verb.name} {form.noun}", "That would use the {source.noun}")
+  advice = would_use(game, 0, form, "{verb.name} {source.short_noun()}")
+  check_does_nothing(game, "{verb.name} {form.noun}", advice)
 }
