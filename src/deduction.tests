@@ -2,7 +2,9 @@
 // clues.stet.
 import ./clues { Clue, Saying }
 import ./house { Evening, Guest }
+import ./memory { Memory }
 import ./names
+import ./prose
 import ./story { Story }
 
 pub const later_evenings: List<Evening> = [:monday, :wednesday, :friday]
@@ -77,4 +79,17 @@ pub fn read_clues(story: Story, about: Size, quote: Str) -> List<Clue> {
 
     Clue { about, says }
   })
+}
+
+// Whether a player could work out these memories' evenings from the words of these guests.
+pub fn can_work_out(story: Story, speakers: [Guest], wanted: [Memory]) -> Bool {
+  var said = List<Clue>()
+  for at, memory in story.memories {
+    if speakers.has(memory.guest) {
+      said.append(read_clues(story, at, prose.quote(story, memory)))
+    }
+  }
+
+  found = ways(story.memories[0].evening, story.memories.size, said)
+  wanted.all(memory => story.memories.find(memory) is some(at) and agree_on(found, at))
 }

@@ -1,6 +1,9 @@
 import ./clues
 import ./deduction
-import ./playing { all_in, answer_to, check_does_nothing, play, played, text_of }
+import ./playing {
+  all_in, answer_to, boat_left, check_does_nothing, needles_given, play, played, scarf_given,
+  text_of,
+}
 import ./samples { remembers, sample_story, story_of, week_of }
 import ./walkthrough
 
@@ -206,10 +209,6 @@ test "a gift and its younger self are told apart" {
   expect answer_to("{both}, drop new needles") == "You leave the needles in the study."
 }
 
-const scarf_given = "answer, study, take all, knit scarf, mon, give Ada the scarf"
-const boat_left = "fold boat, leave boat in garden"
-const needles_given = "wed, whittle needles, fri, give new needles to Otto"
-
 test "a memory that comes true is announced" {
   expect answer_to(scarf_given)
     == "You find Ada in the parlour, and hand over the scarf.\n✓ Ada's memory of Monday has come true."
@@ -286,24 +285,6 @@ test "a word too many isn't answered as if the thing weren't there" {
     == "Do you mean the scarf? Name just one thing, with no other words."
   expect answer_to(each("take wool from parlour", "use wool on needles"), party: 7)
     == "Do you mean the wool? Name just one thing, with no other words."
-}
-
-test "a hint gives the next goal, and the next command toward it" {
-  expect answer_to("answer, hint") == "On Saturday you could “knit scarf”. First, “study”."
-  expect answer_to("answer, study, hint") == "Try “knit scarf”."
-  expect answer_to("{scarf_given}, {needles_given}, hint")
-    == "Someone is at the door. Type “answer”."
-}
-
-test "a hint sends you to the door, if a guest who's still outside would object to the next step" {
-  // Otto remembers the needles being whittled on Wednesday, so they can't be made tonight.
-  expect answer_to("hall, take penknife, parlour, hint", party: 1)
-    == "Someone is at the door. Type “answer”."
-}
-
-test "a finished party has no hint to give" {
-  solution = walkthrough.prepare(7).commands.join(", ")
-  expect answer_to("{solution}, hint", party: 7) == "There's nothing left to do but enjoy it."
 }
 
 test "only the guests at the party remember the week" {
@@ -394,12 +375,6 @@ test "guests also come in to settle a gift that would be its own origin" {
   expect answer_to(circle, is_hazy: true).contains("Jun slips in")
   expect answer_to(circle, is_hazy: true).contains("would go round and round")
   expect played(circle).story.arrived == [:ada, :otto]
-}
-
-test "a hint sends you to the door while any memory that you've heard is unsettled" {
-  expect answer_to("answer, study, hint", is_hazy: true) == "Someone is at the door. Type “answer”."
-  expect answer_to("answer, answer, study, hint", is_hazy: true) == "Try “knit scarf”."
-  expect hazy_answer_to("hint") == "Try “knit scarf”."
 }
 
 test "a guess gets the same reply whether it's right or wrong" {

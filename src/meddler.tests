@@ -1,8 +1,11 @@
-// A random player, for tests.
+// A random player, and the acts that are open to one, for tests.
 import random
 import ./game { Game }
 import ./guide
 import ./house { Evening, Room }
+import ./samples { give, leave, make }
+import ./story { Story }
+import ./week { Act }
 
 // The game after so many of the meddler's commands.
 pub fn meddled(take start: Game, moves: Int, edit rng: random.Rng) -> Game {
@@ -31,4 +34,19 @@ pub fn meddle(game: Game, edit rng: random.Rng) -> Text {
       "{form.recipe().verb.name} {age}{form.object_noun()}"
     }
   }
+}
+
+// Every act on this evening that a player could ask for: its object is known, and its guest is in.
+pub fn acts_on_offer(story: Story, evening: Evening) -> List<Act> {
+  guests = Room.all.flat_map(room => story.guests_in(evening, room))
+  story.week.ids().filter(thing => story.has_appeared(thing)).flat_map(thing => {
+    products = story.week.things[thing].stage_on(evening).form
+      .products()
+      .filter(
+        form => form.tool().map(tool => not story.tools_on(evening, tool).is_empty()) else true
+      )
+    products.map(form => make(evening, thing, form))
+      + guests.first_items(2).map(guest => give(evening, thing, guest))
+      + [leave(evening, thing, :hall)]
+  })
 }

@@ -7,6 +7,11 @@ import ./walkthrough
 // In a generated party, this lets in everyone who's still outside.
 pub const all_in = "answer, answer, answer, answer"
 
+// Commands that make the sample party's memories come true.
+pub const scarf_given = "answer, study, take all, knit scarf, mon, give Ada the scarf"
+pub const boat_left = "fold boat, leave boat in garden"
+pub const needles_given = "wed, whittle needles, fri, give new needles to Otto"
+
 // The game after these lines.
 pub fn play(take start: Game, lines: [Text]) -> Game {
   var game = start
