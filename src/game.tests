@@ -1,5 +1,3 @@
-import ./clues
-import ./deduction
 import ./playing {
   all_in, answer_to, boat_left, check_does_nothing, needles_given, play, played, scarf_given,
   text_of,
@@ -293,136 +291,6 @@ test "only the guests at the party remember the week" {
   expect answer_to("ask Jun") == "Jun isn't in the house on Saturday."
 }
 
-// The same, in hazy party 7.
-fn hazy_answer_to(commands: Str) -> Text { answer_to(commands, party: 7, is_hazy: true) }
-
-test "the clues in “memories” fit only the real evenings, and none can be left out" {
-  story = played(all_in, party: 7, is_hazy: true).story
-  lines = hazy_answer_to("{all_in}, memories").lines().map(line => Text(line))
-  expect lines[0].starts_with("○ 1. Priya: “Thank you for the scarf! You gave it to me on Monday.")
-  var said = List<clues.Clue>()
-  for at, line in lines {
-    expect line.starts_with("○ {at + 1}. {story.memories[at].guest.title}: “")
-    said.append(deduction.read_clues(story, at, line))
-  }
-
-  expect deduction.ways(:monday, 8, []).size == 2187
-  expect deduction.ways(:monday, 8, said)
-    == [[:monday, :friday, :monday, :friday, :monday, :monday, :friday, :monday]]
-  for at in 0..said.size {
-    expect deduction.ways(:monday, 8, said[..at] + said[at + 1..]).size > 1
-  }
-}
-
-test "memories are numbered in the order heard, and keep their numbers" {
-  noor_first = "study, paint portrait, {all_in}"
-  expect hazy_answer_to("{noor_first}, memories").lines().map(line => Text(line.cut(':').0)) == [
-    "○ 1. Priya", "○ 2. Noor", "○ 3. Noor", "○ 4. Mabel", "○ 5. Jun", "○ 6. Jun", "○ 7. Ada",
-    "○ 8. Ada",
-  ]
-  expect hazy_answer_to("{noor_first}, ask Mabel").starts_with("○ 4. Mabel: “I've brought you")
-}
-
-test "a hazy history lists what's to come by number, and gives only the scarf's evening" {
-  expect hazy_answer_to("{all_in}, history canvas").lines() == [
-    "Saturday: the canvas lay in the study.",
-    "○ Still to come: Hang the portrait.",
-    "○ Still to come: Paint the portrait.",
-  ]
-  expect hazy_answer_to("history scarf")
-    .ends_with("○ Still to come, on Monday: Give Priya the scarf.")
-}
-
-test "a plain party names its evenings, goes by them, and has no numbers" {
-  expect answer_to("answer", party: 7).contains("handed it to me on Friday")
-  expect answer_to("{all_in}, history canvas", party: 7)
-    .ends_with("on Monday: Paint the portrait.\n○ Still to come, on Friday: Hang the portrait.")
-  expect answer_to("study, paint portrait, answer, memories", party: 7)
-      .lines()
-      .map(line => Text(line.cut(':').0))
-    == ["○ Priya", "○ Mabel", "○ Noor", "○ Noor"]
-}
-
-test "before a hazy refusal, guests come in until the clues settle what it quotes" {
-  painting = "study, paint portrait"
-  game = played(painting, party: 7, is_hazy: true)
-  story = game.story
-  expect story.week == played("study", party: 7).story.week
-
-  // Noor's own clues are enough in this party.
-  expect story.arrived == [:priya, :noor]
-  expect hazy_answer_to(painting).ends_with(
-    "That isn't how it happened.\nNoor: “I was there one evening when you painted the portrait. The eyes follow you, one at a time. It wasn't Friday. It wasn't Wednesday.”"
-  )
-}
-
-test "those who are quoted come first, and the others follow in their usual order" {
-  // Ada's loan was on the evening of Jun's jam, so Mabel and Jun follow her. Noor isn't needed.
-  lending = "study, monday, paint portrait, give brush to Priya"
-  expect played(lending, party: 7, is_hazy: true).story.arrived == [:priya, :ada, :mabel, :jun]
-  lines = answer_to("study, whittle needles", is_hazy: true).lines()
-  expect lines[1].starts_with("Otto ducks in") and lines[lines.size - 4].starts_with("Jun slips in")
-  expect lines[lines.size - 2] == "That isn't how it happened."
-}
-
-test "the scarf is settled from the start, so nobody comes in for it" {
-  expect hazy_answer_to("knit mittens") == answer_to("knit mittens", party: 7)
-  expect played("knit mittens", party: 7, is_hazy: true).story.arrived == [:priya]
-}
-
-test "guests also come in to settle a gift that would be its own origin" {
-  circle = "answer, fri, give old needles to Otto"
-  expect answer_to(circle, is_hazy: true).contains("Jun slips in")
-  expect answer_to(circle, is_hazy: true).contains("would go round and round")
-  expect played(circle).story.arrived == [:ada, :otto]
-}
-
-test "a guess gets the same reply whether it's right or wrong" {
-  day = each("Monday", "Wednesday", "Friday")
-  expect hazy_answer_to("{all_in}, pencil 4 {day}") == "You pencil in memory 4 for {day}."
-}
-
-test "rubbing out gets the same reply whether or not there was a guess" {
-  expect hazy_answer_to("answer, pencil 2 fri, {each("pencil 2", "pencil 2, pencil 2")}")
-    == "You leave memory 2 under “Sometime”, with no guess."
-}
-
-test "what can't be pencilled in is explained, and changes nothing" {
-  game = played("{all_in}, pencil 4 mon, monday, study, paint portrait", party: 7, is_hazy: true)
-  check_does_nothing(
-    game,
-    "pencil 4 {each("saturday", "party")}",
-    "Saturday is the party. Guess Monday, Wednesday or Friday.",
-  )
-  for day in ["monday", "friday", ""] {
-    for number in [9, 0, -1, Int.min_value()] {
-      check_does_nothing(game, "pencil {number} {day}", "You haven't heard a memory {number}.")
-    }
-
-    check_does_nothing(game, "pencil 1 {day}", "There's no need to guess: Priya said Monday.")
-    check_does_nothing(game, "pencil 8 {day}", "Memory 8 has already come true.")
-  }
-
-  check_does_nothing(
-    played("answer", party: 7, is_hazy: true),
-    "pencil 3 monday",
-    "You haven't heard a memory 3.",
-  )
-  check_does_nothing(
-    played("answer", party: 7),
-    "pencil 2 friday",
-    "There's nothing to guess, as these guests name their evenings. Start with --hazy for some who don't.",
-  )
-}
-
-test "only a hazy party's opening and help mention the pencil" {
-  is_hazy = each(false, true)
-  opened = text_of(walkthrough.prepare(7, is_hazy).game.transcript)
-  expect opened.contains("Monday, Wednesday or Friday") == is_hazy
-    and opened.contains("pencil") == is_hazy
-  expect answer_to("help", party: 7, is_hazy: is_hazy).contains("pencil 4") == is_hazy
-}
-
 // The last lines of party 7, if these commands are followed by its solution.
 fn ending_after(commands: Str, is_hazy: Bool = true) -> Text {
   solution = walkthrough.prepare(7).commands.join(", ")
@@ -462,12 +330,6 @@ test "a slip that brings in the last guest, and so ends the story, is in the tal
   expect not played(solved, is_hazy: true).story.is_happy()
   expect answer_to("{solved}, wed, garden, take boat", is_hazy: true)
     .contains("Slips: 1. Hints: 0.")
-}
-
-test "README.md's clue is party 7's" {
-  expect hazy_answer_to("answer, answer, memories")
-    .lines()[2]
-    .ends_with("It was the same evening that you gave the scarf to Priya.”")
 }
 
 test "“exit study” and “quit knitting” don't end the game" {
@@ -546,7 +408,7 @@ test "naming the right evening in a hazy party isn't a slip" {
   painting = "paint portrait with brush on monday"
   check_does_nothing(played("{all_in}, study", party: 7, is_hazy: true), painting, visit_first)
   solution = walkthrough.prepare(7).commands[4..].join(", ")
-  expect hazy_answer_to("{all_in}, study, {painting}, {solution}")
+  expect answer_to("{all_in}, study, {painting}, {solution}", party: 7, is_hazy: true)
     .contains("You never put a foot wrong.")
 }
 

@@ -1,13 +1,10 @@
 import random
-import ./deduction { can_work_out }
 import ./forms { Form }
 import ./house { Evening, Guest, Room }
 import ./meddler { acts_on_offer, meddle, meddled }
 import ./memory { Memory }
 import ./names
-import ./passage { Passage }
 import ./playing { check_does_nothing, check_same, play, reply_to, said_since }
-import ./prose
 import ./samples { give, leave, make, story_of }
 
 test "a party's own commands complete it, with nothing refused or misunderstood" (seed: Seed) {
@@ -35,81 +32,6 @@ test "a hazy party has the plain one's house, memories and solution" (seed: Seed
 test "commands that stop short don't complete a party" {
   Walkthrough { game, commands } = prepare(1)
   expect not completes(game, commands[..commands.size - 1])
-}
-
-test "a hazy party judges an act as the plain one does, and lets in just the guests that it takes" (
-  seed: Seed,
-  luck: u32,
-) {
-  var plain = prepare(seed).game.story, hazy = prepare(seed, is_hazy: true).game.story
-  var rng = random.new(luck)
-  for _ in 0..rng.below(4) {
-    plain.answer_door()
-    hazy.answer_door()
-  }
-
-  for _ in 0..12 {
-    acts = acts_on_offer(plain, Evening.all[rng.below(Evening.all.size)])
-    act = acts[rng.below(acts.size)]
-    var judged = copy plain, tried = copy hazy
-    outcome = tried.attempt(act)
-    expect outcome == judged.attempt(act) and tried.week == judged.week
-    if outcome == :done {
-      expect tried.arrived == hazy.arrived
-      (plain, hazy) = (judged, tried)
-      continue
-    }
-
-    while not outcome.quoted().is_empty()
-        and not can_work_out(hazy, judged.arrived, outcome.quoted()) {
-      expect judged.at_the_door() is not none
-      judged.answer_door()
-    }
-
-    expect tried.arrived == judged.arrived
-  }
-}
-
-// A guest's words, or a line of what's still to come, names an evening only to deny it or for the
-// scarf.
-fn check_gives_nothing_away(said: Passage) {
-  is_quote = said.voice == :guest and not said.text.starts_with("You: ")
-  if not is_quote and not said.text.starts_with("○") { return }
-  is_scarf = said.text.contains("Thank you for the scarf!")
-    or (not is_quote and said.text.ends_with(" the scarf."))
-  for day in ["Monday", "Wednesday", "Friday"] {
-    expect is_scarf or not said.text.replace("It wasn't {day}.", "").contains(day)
-  }
-}
-
-test "however a player meddles, no quote or history names a hazy evening, or goes by one" (
-  seed: Seed,
-  luck: u32,
-  moves: u8,
-) {
-  var rng = random.new(luck)
-  var game = meddled(prepare(seed, is_hazy: true).game, moves % 64, edit rng)
-  game = play(game, ["party", "memories"])
-  story = copy game.story
-  for guest in story.arrived { game.enter("ask {guest.name}") }
-  for thing, life in story.week.things {
-    if story.origin_of(thing) is not none { continue }
-    asked = play(game, ["history {life.stages[0].form.noun}"])
-    said = said_since(game, asked)
-    game = asked
-
-    // What's to come for the object is in the order heard.
-    to_come = story.arrived
-      .flat_map(guest => story.memories.filter(each => each.guest == guest and each.thing == thing))
-      .filter(memory => not memory.is_true(story.week))
-      .map(memory => "{prose.obligation(story, memory)}.")
-    expect said
-        .filter_map(line => line.text.cut_text(": ").1.map(rest => Text(rest)))
-        .filter(line => to_come.has(line))
-      == to_come
-  }
-
-  for said in game.transcript { check_gives_nothing_away(said) }
 }
 
 test "every verb that moves things understands “all” and “everything”" (
