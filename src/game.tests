@@ -1,6 +1,6 @@
 import ./playing {
   all_in, answer_to, boat_left, check_does_nothing, needles_given, play, played, scarf_given,
-  text_of,
+  text_of, two_gifts,
 }
 import ./samples { remembers, sample_story, story_of, week_of }
 import ./walkthrough
@@ -58,11 +58,6 @@ test "a memory that “drop all” makes true is announced once, straight after 
   ]
 }
 
-test "you're told where something is if you can't reach it" {
-  expect answer_to(each("take sticks", "study, drop sticks")) == "The sticks are in the study."
-  expect answer_to("take all") == "There's nothing here to take."
-}
-
 test "a canvas is one thing, and needles are two" {
   expect answer_to("how portrait", party: 7).starts_with("The canvas is in the study.")
   expect answer_to("study, take canvas, take canvas", party: 7) == "The canvas is in your pockets."
@@ -78,10 +73,6 @@ test "bulbs are given their time in the plural" {
 test "the hall's hook isn't called bare once the portrait hangs on it" {
   hall = answer_to("study, monday, paint portrait, friday, hang portrait, look", party: 7)
   expect hall.contains("the hanging portrait") and not hall.contains("bare")
-}
-
-test "a gift isn't in the house until its bringer is" {
-  expect answer_to("drop needles") == "You have no needles on Saturday. Try “how needles”."
 }
 
 test "the story opens with thanks for the scarf" {
@@ -119,27 +110,6 @@ test "making something takes you to its room, and leaves it in your pockets" {
   game = played("answer, study, knit scarf")
   expect game.room == :parlour and game.list(:pockets) == "the scarf and Otto's needles"
   expect answer_to("answer, study, knit scarf, knit scarf") == "You've done that already."
-}
-
-test "a recipe needs its material and its tool within reach" {
-  expect answer_to("answer, knit scarf") == "The wool is in the study."
-  expect answer_to("study, knit scarf")
-    .starts_with("You need the needles for that, and there's no sign")
-  expect answer_to("answer, drop needles, study, knit scarf")
-    == "You need the needles for that. Otto's needles are in the parlour."
-  expect answer_to("study, sail boat").starts_with("You need the boat for that")
-  expect answer_to("bake cake") == "You can't see how to bake that with what's in the house."
-}
-
-test "“all you have” leaves out what you've given away, and takes in a gift" {
-  expect answer_to("knit scarf, monday, give scarf to Priya, knit mittens", party: 7)
-    == "You need the wool for that. The scarf is with Priya."
-  expect answer_to("answer, answer, mend teapot", party: 1)
-    == "You need the broken teapot for that, and all you have is the clay and Felix's teapot."
-}
-
-test "you're asked what to make if there's a choice" {
-  expect answer_to("answer, study, knit wool") == "Into what: the scarf or the mittens?"
 }
 
 test "a refusal quotes the memory, and leaves you where you were" {
@@ -187,24 +157,6 @@ test "a guest whom you're about to contradict is heard first" {
   expect lines[0].starts_with("Something stays your hand.")
     and lines[1].starts_with("Otto ducks in")
   expect lines[lines.size - 1].starts_with("Otto: “I was there on Wednesday when you whittled")
-}
-
-test "a gift that's spoken of before it arrives is said to be on the doorstep" {
-  // Ada comes in early to object, and mentions the teapot that Felix has yet to bring.
-  ada_objects = "kitchen, boil jam, give spoon to Priya"
-  expect answer_to(ada_objects, party: 1).contains("I came across Felix's mended teapot")
-  verb = each("how", "history", "take", "mend")
-  expect answer_to("{ada_objects}, {verb} Felix's mended teapot", party: 1)
-    == "Felix is still outside, with the teapot. Type “answer”."
-}
-
-test "a gift and its younger self are told apart" {
-  both = "answer, wed, study, whittle needles"
-  expect answer_to("{both}, drop needles")
-    .starts_with("Which do you mean, the needles or Otto's needles?")
-  expect answer_to("{both}, drop {each("old", "otto's")} needles")
-    == "You leave Otto's needles in the study."
-  expect answer_to("{both}, drop new needles") == "You leave the needles in the study."
 }
 
 test "a memory that comes true is announced" {
@@ -259,30 +211,6 @@ test "a thing that's examined says when it will be ready, until it is" {
     == ["The wet portrait is in your pockets.", "Ready by Wednesday.", "• hang portrait"]
   expect answer_to("{painted}, wednesday, examine portrait", party: 7).lines()
     == ["The portrait is in your pockets.", "• hang portrait"]
-}
-
-test "the fire can be looked at, though its name is a verb too" {
-  expect answer_to(each("look at the fire", "examine fire", "examine armchair"), party: 7)
-    == "That plays no part in your week."
-  expect answer_to("examine", party: 7) == "What do you want to look into?"
-  expect answer_to("how do I knit the scarf", party: 7)
-    == "The wool is in the parlour.\n• knit scarf with needles\n• knit mittens with needles"
-}
-
-test "no scenery is taken for one of the week's things" (seed: u32) {
-  for scenery in [
-    "stone floor", "picture hook", "small fire", "good armchair", "pear tree", "flower bed",
-    "home-made kiln",
-  ] {
-    expect answer_to("examine {scenery}", party: seed) == "That plays no part in your week."
-  }
-}
-
-test "a word too many isn't answered as if the thing weren't there" {
-  expect answer_to(each("how can I knit a scarf", "knit a scarf for Priya"), party: 7)
-    == "Do you mean the scarf? Name just one thing, with no other words."
-  expect answer_to(each("take wool from parlour", "use wool on needles"), party: 7)
-    == "Do you mean the wool? Name just one thing, with no other words."
 }
 
 test "only the guests at the party remember the week" {
@@ -340,8 +268,6 @@ test "“exit study” and “quit knitting” don't end the game" {
   )
   expect played("enter study, exit study, quit knitting, exit", party: 7).has_quit
 }
-
-const two_gifts = "answer, answer"
 
 test "“open the jam”, “greet Priya” and “wait” don't answer the door" {
   monday = "{two_gifts}, monday"
@@ -430,24 +356,5 @@ test "a line with two evenings or rooms in it asks for one" {
     game,
     "leave wool in study and needles in garden",
     "Name just one thing, and one room to leave it in.",
-  )
-}
-
-test "a recipe isn't done with other things than those that are named after “with”" {
-  check_does_nothing(
-    played("answer, hall", party: 7),
-    each("bake cake with plums", "bake cake with the penknife", "bake cake with new spoon"),
-    "That would use the flour and Mabel's spoon. If you mean that, type “bake cake”.",
-  )
-  means = each("flour and spoon", "the spoon from Mabel", "my wooden spoon", "care", "Priya")
-  expect answer_to("answer, hall, bake cake with {means}", party: 7).starts_with("You beat")
-  expect answer_to("{two_gifts}, monday, eat jam with spoon", party: 7).starts_with("You eat")
-}
-
-test "“the runny jam” isn't Jun's, which has set" {
-  check_does_nothing(
-    played("{two_gifts}, kitchen, boil jam, drop new jam, study", party: 7),
-    "eat runny jam",
-    "That would use Jun's jam. If you mean that, type “eat old jam”.",
   )
 }

@@ -7,6 +7,9 @@ import ./walkthrough
 // In a generated party, this lets in everyone who's still outside.
 pub const all_in = "answer, answer, answer, answer"
 
+// In party 7, this brings Mabel's spoon and Jun's jam.
+pub const two_gifts = "answer, answer"
+
 // Commands that make the sample party's memories come true.
 pub const scarf_given = "answer, study, take all, knit scarf, mon, give Ada the scarf"
 pub const boat_left = "fold boat, leave boat in garden"

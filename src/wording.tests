@@ -3,21 +3,17 @@
 import random
 import ./forms { Form, Recipe, Verb }
 import ./game { Game }
-import ./history { Spot }
 import ./house { Evening, Guest, Room }
 import ./meddler { meddled }
-import ./names
 import ./playing { check_does_nothing, check_same, play, reply_to, text_of }
-import ./samples { story_of, week_of }
 import ./walkthrough
-import ./week { ThingId }
 
 fn words_in(text: Str) -> List<Text> { text.words().map(word => Text(word)) }
 
 const giving_verbs = words_in("give hand lend offer")
 const moving_verbs = words_in("take get drop put leave place") + ["pick up", "put down"]
 
-const making_verbs = Verb.all.map(verb => Text(verb.name))
+pub const making_verbs = Verb.all.map(verb => Text(verb.name))
   + words_in("make break glue fix repair sow float launch cook")
 
 const verbs = giving_verbs
@@ -40,34 +36,17 @@ const to_whom = "To whom? Say “give” with a thing and one guest's name."
 const one_place = "Name just one room, or one evening."
 const one_room = "Name just one thing, and one room to leave it in."
 
-const visit_first =
+pub const visit_first =
   "A command is for tonight. Visit the evening first, and then type the command without it."
 
 fn name_the_thing(verb: Str) -> Text {
   "What do you want to {verb}? Name the thing, and not just a guest."
 }
 
-// The advice for a line that names something else than the command would use to make this form.
-fn would_use(game: Game, thing: ThingId, form: Form, command: Str) -> Text {
-  var used: List<ThingId> = [thing]
-  if form.tool() is some(tool) {
-    at_hand = game.story.tools_on(game.evening, tool).first_where(each => {
-      [Spot.pockets, :room(game.room)].any(
-        spot => game.story.things_at(game.evening, spot).has(each)
-      )
-    })
-
-    used.push(at_hand else panic("“{command}” has no tool"))
-  }
-
-  listed = used.map(each => names.name_on(game.story, each, game.evening)).join(" and ")
-  "That would use {listed}. If you mean that, type “{command}”."
-}
-
 fn pick<T: Copy>(options: [T], edit rng: random.Rng) -> T { options[rng.below(options.size)] }
 
 // The same line, with some of what's ignored: capitals, articles, “please” and punctuation.
-fn dressed(line: Str, edit rng: random.Rng) -> Text {
+pub fn dressed(line: Str, edit rng: random.Rng) -> Text {
   var result = ""
   for word in line.words() {
     result.add(pick(["", "", "", "the ", "a ", "an ", "please, "], edit rng))
@@ -224,22 +203,6 @@ test "a line that would move, give or change something does nothing if it names 
   }
 }
 
-test "a recipe with a tool can be typed just as “how” words it" (seed: u32) {
-  walkthrough.Walkthrough { game: start, commands } = walkthrough.prepare(seed)
-  var game = copy start
-  for step in commands {
-    if step.cut(' ') is (verb, some(object)) and making_verbs.has(verb) {
-      told = text_of(reply_to(game, "how {object}"))
-      noun = object.words().last() else panic("a recipe has an object")
-      if told.cut_text(" {verb} {noun} with ").1 is some(rest) {
-        check_same(game, "{step} with {rest.cut('\n').0}", [step])
-      }
-    }
-
-    game.enter(step)
-  }
-}
-
 test "you and your things go to the one room or evening that's named, or else nowhere" (luck: u32) {
   var rng = random.new(luck)
   game = play(walkthrough.prepare(7).game, ["take all"])
@@ -255,53 +218,4 @@ test "you and your things go to the one room or evening that's named, or else no
       check_does_nothing(game, "leave {pick(["wool", "all"], edit rng)} in {both}", advice)
     }
   }
-}
-
-test "a recipe uses the things that are named for it, or none" (seed: u32, luck: u32) {
-  var rng = random.new(luck)
-  walkthrough.Walkthrough { game: start, commands } = walkthrough.prepare(seed)
-  var game = copy start
-  for step in commands {
-    things = copy game.story.week.things
-    if step.cut(' ') is (verb, some(_)) and making_verbs.has(verb) {
-      done = play(game, [step]).story.week.things
-      made = game.story.week.ids().first_where(id => done[id] != things[id])
-        else panic("“{step}” did nothing")
-      form = done[made].latest().form
-      for thing, life in things {
-        named = life.stage_on(game.evening).form
-        name = names.name_on(game.story, thing, game.evening)
-
-        // “The teapot” may just as well be the gift that's being worked on.
-        is_namesake = name.starts_with("the ")
-          and "{form.noun} {form.recipe().source.noun}".words().has(named.short_noun())
-        if thing == made {
-          check_same(game, "{step} with {name}", [step])
-        } else if named != form.tool()
-            and not is_namesake
-            and (named.kind != :tool or form.tool() is not none) {
-          advice = would_use(game, made, form, step)
-          check_does_nothing(game, dressed("{step} with {name}", edit rng), advice)
-        }
-      }
-    }
-
-    game.enter(step)
-  }
-}
-
-test "what's done to a thing by its name isn't done to its twin in another form" {
-  form =
-    each(Form.all.filter(made => made.source() is not none and not made.recipe().verb.is_craft))
-  Recipe { verb, source, .. } = form.recipe()
-  week = week_of([source, form, :trowel, :glue])
-  game = play(Game.new(story_of(week)), ["study"])
-
-  // Only the fired teapot's name fits what it was before, too.
-  if form == :teapot {
-    return check_same(game, "fire teapot", ["fire unfired teapot"])
-  }
-
-  advice = would_use(game, 0, form, "{verb.name} {source.short_noun()}")
-  check_does_nothing(game, "{verb.name} {form.noun}", advice)
 }
