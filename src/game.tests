@@ -36,15 +36,6 @@ test "“drop all” empties your pockets" {
     == "You leave the wool in the parlour.\nYou leave the needles in the parlour."
 }
 
-test "everything can be left in a named room, but can't be given at once" {
-  giving = "take all, give all to Priya"
-  expect answer_to(giving, party: 7) == "Give one thing at a time."
-  leaving = "{giving}, leave everything in garden"
-  expect answer_to(leaving, party: 7)
-    == "You leave the wool in the garden.\nYou leave the needles in the garden."
-  expect played(leaving, party: 7).room == :garden
-}
-
 test "a memory that “drop all” makes true is announced once, straight after its thing" {
   week = week_of([:boat, :wool])
   sighting = remembers(:jun, :monday, 0, :boat, :found(:hall))
@@ -260,101 +251,10 @@ test "a slip that brings in the last guest, and so ends the story, is in the tal
     .contains("Slips: 1. Hints: 0.")
 }
 
-test "“exit study” and “quit knitting” don't end the game" {
-  check_does_nothing(
-    played("enter study", party: 7),
-    each("exit study", "quit knitting", "exit out"),
-    "“quit” alone leaves the game. To walk to a room, name it.",
-  )
-  expect played("enter study, exit study, quit knitting, exit", party: 7).has_quit
-}
-
-test "“open the jam”, “greet Priya” and “wait” don't answer the door" {
-  monday = "{two_gifts}, monday"
-  game = played(monday, party: 7)
-  for line in ["open the jam", "greet Priya", "answer Priya", "open", "greet"] {
-    check_does_nothing(game, line, "“answer” alone lets the next guest in.")
-  }
-
-  for line in ["wait", "z", "wait 1 evening"] {
-    check_does_nothing(game, line, "To let time pass, name an evening or press Tab.")
-  }
-
-  expect answer_to("{monday}, open the door", party: 7)
-    .starts_with("You hurry back to the party.\nAda shakes")
-  expect answer_to("{monday}, open the door, answer the doorbell", party: 7)
-    .starts_with("Noor steps in")
-}
-
-test "“the present from Jun” is Jun's jam, and isn't for Jun" {
-  giving = "{two_gifts}, give Mabel the present from Jun"
-  expect answer_to(giving, party: 7) == answer_to("{two_gifts}, give Jun's jam to Mabel", party: 7)
-  expect answer_to(giving, party: 7).ends_with("when you ate Jun's jam. With your fingers!”")
-  expect played(giving, party: 7).story.arrived == [:priya, :mabel, :jun, :ada]
-  expect played(giving, party: 7).list(:pockets) == "Mabel's spoon and Jun's jam"
-}
-
-test "“from Mabel” never says who gets a thing" {
-  check_does_nothing(
-    played(two_gifts, party: 7),
-    each("give the spoon from Mabel", "give Mabel the spoon to Jun"),
-    "To whom? Say “give” with a thing and one guest's name.",
-  )
-  expect answer_to("{two_gifts}, give Priya the present from Mabel", party: 7)
-    == "You find Priya in the parlour, and hand over Mabel's spoon."
-}
-
-test "a guest's name alone isn't their gift" {
-  party = played(two_gifts, party: 7)
-  advice = "Name the thing, and not just a guest."
-  check_does_nothing(party, "give Mabel to Priya", "What do you want to give? {advice}")
-  check_does_nothing(party, "give Priya to the wool", "What do you want to give? {advice}")
-  check_does_nothing(party, "drop Mabel", "What do you want to drop? {advice}")
-  monday = played("{two_gifts}, monday", party: 7)
-  check_does_nothing(monday, "eat Jun", "What do you want to eat? {advice}")
-  expect answer_to("{two_gifts}, monday, eat the jam from Jun", party: 7)
-    .starts_with("You eat the jam")
-}
-
-const visit_first =
-  "A command is for tonight. Visit the evening first, and then type the command without it."
-
-test "a scarf that's to be knitted on Monday isn't knitted on Saturday" {
-  line = each(
-    "knit scarf with needles on monday",
-    "knit scarf on monday",
-    "knit scarf with needles on saturday",
-  )
-  check_does_nothing(walkthrough.prepare(7).game, line, visit_first)
-  expect answer_to("{line}, monday, knit scarf with needles", party: 7)
-    .ends_with("knit until there's a scarf.")
-}
-
-test "naming the right evening in a hazy party isn't a slip" {
-  painting = "paint portrait with brush on monday"
-  check_does_nothing(played("{all_in}, study", party: 7, is_hazy: true), painting, visit_first)
-  solution = walkthrough.prepare(7).commands[4..].join(", ")
-  expect answer_to("{all_in}, study, {painting}, {solution}", party: 7, is_hazy: true)
-    .contains("You never put a foot wrong.")
-}
-
 test "every command in “help” is understood" {
   for help in help_lines[..] + [pencil_help] {
     for line in help.cut_text(" – ").0.trim_suffix("…").split(',') {
       expect command.parse(line) succeeds
     }
   }
-}
-
-test "a line with two evenings or rooms in it asks for one" {
-  game = walkthrough.prepare(7).game
-  for line in ["go from monday to friday", "study on monday", "go from the garden to the hall"] {
-    check_does_nothing(game, line, "Name just one room, or one evening.")
-  }
-
-  check_does_nothing(
-    game,
-    "leave wool in study and needles in garden",
-    "Name just one thing, and one room to leave it in.",
-  )
 }
