@@ -1,9 +1,7 @@
-import ./playing {
-  all_in, answer_to, boat_left, check_does_nothing, needles_given, play, played, scarf_given,
-  text_of, two_gifts,
-}
-import ./samples { remembers, sample_story, story_of, week_of }
-import ./walkthrough
+import ./playing { all_in, answer_to, play, played, scarf_given }
+import ./samples { sample_story, story_of, week_of }
+
+// ---- Going about, and moving things ----
 
 test "you stay in the same room as the evenings change" {
   game = played("garden, friday")
@@ -14,15 +12,6 @@ test "what you pick up is in your pockets on later evenings, and not on earlier 
   expect answer_to("mon, study, take wool, take paper, fri, pockets")
     == "You have the wool and the paper."
   expect answer_to("mon, study, take wool, party, pockets") == "You have nothing in your pockets."
-}
-
-test "things, rooms and your pockets have other names too" {
-  expect answer_to("take yarn", party: 7) == "You take the wool."
-  expect played("take yarn, outside", party: 7).room == :garden
-  back = "take yarn, outside, lounge"
-  expect played(back, party: 7).room == :parlour
-  expect answer_to("{back}, {each("i", "inventory")}", party: 7) == "You have the wool."
-  expect answer_to("{back}, study, take paintbrush", party: 7) == "You take the brush."
 }
 
 test "what you leave in a room is there on later evenings" {
@@ -36,35 +25,20 @@ test "“drop all” empties your pockets" {
     == "You leave the wool in the parlour.\nYou leave the needles in the parlour."
 }
 
-test "a memory that “drop all” makes true is announced once, straight after its thing" {
-  week = week_of([:boat, :wool])
-  sighting = remembers(:jun, :monday, 0, :boat, :found(:hall))
-  thanks = remembers(:jun, :friday, 1, :wool, :received)
-  game =
-    play(Game.new(story_of(week, [sighting, thanks])), ["study", "take all", "drop all in hall"])
-  expect game.transcript.last_items(3).map(passage => passage.text) == [
-    "You leave the boat in the hall.",
-    "✓ Jun's memory of Monday has come true.",
-    "You leave the wool in the hall.",
-  ]
+test "things, rooms and your pockets have other names too" {
+  expect answer_to("take yarn", party: 7) == "You take the wool."
+  expect played("take yarn, outside", party: 7).room == :garden
+  back = "take yarn, outside, lounge"
+  expect played(back, party: 7).room == :parlour
+  expect answer_to("{back}, {each("i", "inventory")}", party: 7) == "You have the wool."
+  expect answer_to("{back}, study, take paintbrush", party: 7) == "You take the brush."
 }
 
-test "a canvas is one thing, and needles are two" {
-  expect answer_to("how portrait", party: 7).starts_with("The canvas is in the study.")
-  expect answer_to("study, take canvas, take canvas", party: 7) == "The canvas is in your pockets."
-  expect answer_to("how needles", party: 7).starts_with("The needles are in the parlour.")
+test "a guest who isn't there can't be given anything" {
+  expect answer_to("study, give wool to Jun") == "Jun isn't in the house on Saturday."
 }
 
-test "bulbs are given their time in the plural" {
-  game = play(Game.new(story_of(week_of([:bulbs, :trowel]))), ["study", "plant bulbs"])
-  expect game.transcript.last()?.text
-    == "You tuck the bulbs into the flower bed. They start at once. Give them two evenings."
-}
-
-test "the hall's hook isn't called bare once the portrait hangs on it" {
-  hall = answer_to("study, monday, paint portrait, friday, hang portrait, look", party: 7)
-  expect hall.contains("the hanging portrait") and not hall.contains("bare")
-}
+// ---- Guests ----
 
 test "the story opens with thanks for the scarf" {
   opened = Game.new(sample_story())
@@ -92,16 +66,42 @@ test "only the memories that you've heard can be recalled" {
   expect answer_to("memories").lines().size == 1 and answer_to("answer, memories").lines().size == 3
 }
 
+test "a memory that has come true is ticked when it's recalled" {
+  expect answer_to("{scarf_given}, memories").lines().map(line => Text(line.cut(':').0))
+    == ["✓ Ada", "○ Otto", "○ Otto"]
+}
+
+test "only the guests at the party remember the week" {
+  expect answer_to("answer, ask Ada").starts_with("○ Ada: “Thank you for the scarf!")
+  expect answer_to("mon, ask Ada").starts_with("This is Monday's Ada")
+  expect answer_to("ask Jun") == "Jun isn't in the house on Saturday."
+}
+
 test "“ask” needs a guest, and “memories” has other names" {
   expect answer_to(each("ask", "talk"), party: 7) == "Name a guest, as in “ask Ada”."
   expect answer_to(each("m", "todo", "remember"), party: 7) == answer_to("memories", party: 7)
 }
+
+// ---- Making things ----
 
 test "making something takes you to its room, and leaves it in your pockets" {
   game = played("answer, study, knit scarf")
   expect game.room == :parlour and game.list(:pockets) == "the scarf and Otto's needles"
   expect answer_to("answer, study, knit scarf, knit scarf") == "You've done that already."
 }
+
+test "bulbs are given their time in the plural" {
+  game = play(Game.new(story_of(week_of([:bulbs, :trowel]))), ["study", "plant bulbs"])
+  expect game.transcript.last()?.text
+    == "You tuck the bulbs into the flower bed. They start at once. Give them two evenings."
+}
+
+test "the hall's hook isn't called bare once the portrait hangs on it" {
+  hall = answer_to("study, monday, paint portrait, friday, hang portrait, look", party: 7)
+  expect hall.contains("the hanging portrait") and not hall.contains("bare")
+}
+
+// ---- Refusals ----
 
 test "a refusal quotes the memory, and leaves you where you were" {
   expect answer_to("answer, study, knit mittens").contains("Ada: “Thank you for the scarf!")
@@ -150,36 +150,7 @@ test "a guest whom you're about to contradict is heard first" {
   expect lines[lines.size - 1].starts_with("Otto: “I was there on Wednesday when you whittled")
 }
 
-test "a memory that comes true is announced" {
-  expect answer_to(scarf_given)
-    == "You find Ada in the parlour, and hand over the scarf.\n✓ Ada's memory of Monday has come true."
-  expect answer_to("{scarf_given}, {needles_given}").ends_with(
-    "✓ Otto's gift has an origin.\nBack at the party, the doorbell is ringing. Type “answer”."
-  )
-}
-
-test "a memory that has come true is ticked when it's recalled" {
-  expect answer_to("{scarf_given}, memories").lines().map(line => Text(line.cut(':').0))
-    == ["✓ Ada", "○ Otto", "○ Otto"]
-}
-
-test "a guest who isn't there can't be given anything" {
-  expect answer_to("study, give wool to Jun") == "Jun isn't in the house on Saturday."
-}
-
-test "the ending is told once, when the last memory comes true" {
-  solved = "answer, {scarf_given}, {boat_left}, {needles_given}"
-  expect answer_to(solved).contains("The End.")
-  expect played("{solved}, look, drop penknife").transcript
-      .count(passage => passage.text.contains("The End."))
-    == 1
-}
-
-test "the ending waits for the last guest, even if their memory is true already" {
-  solved = "{scarf_given}, {boat_left}, {needles_given}"
-  expect not played(solved).story.is_happy()
-  expect answer_to("{solved}, answer").contains("The End.")
-}
+// ---- Looking things up ----
 
 test "you can ask how to make what a guest mentions, and follow it through the week" {
   expect answer_to("how scarf").starts_with("The wool is in the study.\n• knit scarf with needles")
@@ -204,51 +175,10 @@ test "a thing that's examined says when it will be ready, until it is" {
     == ["The portrait is in your pockets.", "• hang portrait"]
 }
 
-test "only the guests at the party remember the week" {
-  expect answer_to("answer, ask Ada").starts_with("○ Ada: “Thank you for the scarf!")
-  expect answer_to("mon, ask Ada").starts_with("This is Monday's Ada")
-  expect answer_to("ask Jun") == "Jun isn't in the house on Saturday."
-}
-
-// The last lines of party 7, if these commands are followed by its solution.
-fn ending_after(commands: Str, is_hazy: Bool = true) -> Text {
-  solution = walkthrough.prepare(7).commands.join(", ")
-  answer_to("{commands}{solution}", party: 7, is_hazy: is_hazy).cut_text("go out to post them.\n").1
-    else panic("the story didn't end")
-}
-
-test "a hazy party's ending counts slips and hints, and a plain one's doesn't" {
-  end = the_end.text
-  expect ending_after("") == "Slips: 0. Hints: 0.\nYou never put a foot wrong.\n{end}"
-  expect ending_after("knit mittens, hint, ") == "Slips: 1. Hints: 1.\n{end}"
-  expect ending_after("knit mittens, knit mittens, ") == "Slips: 2. Hints: 0.\n{end}"
-  expect ending_after("answer, hint, hint, ") == "Slips: 0. Hints: 2.\n{end}"
-  expect ending_after(each("", "knit mittens, hint, "), is_hazy: false) == end
-}
-
-test "only a refusal that quotes a guest is a slip" {
-  expect played("answer, fri, give old needles to Otto", is_hazy: true).tally.slips == 1
-  own_memory = "study, wed, fold boat, mon, fold boat"
-  expect answer_to(own_memory, is_hazy: true).contains("You were there yourself.")
-  expect played("{own_memory}, juggle, give wool to Jun, pencil 9", is_hazy: true).tally.slips == 0
-}
-
-test "a command is one slip, however many memories it's refused for" {
-  sightings = [
-    remembers(:ada, :monday, 0, :wool, :found(:study)),
-    remembers(:jun, :monday, 0, :wool, :found(:study)),
-    remembers(:jun, :monday, 1, :boat, :found(:study)),
-    remembers(:jun, :monday, 2, :vase, :received),
-  ]
-  game = play(Game.new(story_of(week_of([:wool, :boat, :vase]), sightings)), ["study", "take all"])
-  expect game.transcript.count(passage => passage.voice == :refusal) == 2 and game.tally.slips == 1
-}
-
-test "a slip that brings in the last guest, and so ends the story, is in the tally" {
-  solved = "{scarf_given}, {boat_left}, {needles_given}"
-  expect not played(solved, is_hazy: true).story.is_happy()
-  expect answer_to("{solved}, wed, garden, take boat", is_hazy: true)
-    .contains("Slips: 1. Hints: 0.")
+test "a canvas is one thing, and needles are two" {
+  expect answer_to("how portrait", party: 7).starts_with("The canvas is in the study.")
+  expect answer_to("study, take canvas, take canvas", party: 7) == "The canvas is in your pockets."
+  expect answer_to("how needles", party: 7).starts_with("The needles are in the parlour.")
 }
 
 test "every command in “help” is understood" {

@@ -1,7 +1,7 @@
 // What the player can look up about an object: what it could become, and what it has been.
 import ./forms { Form }
 import ./house { Evening }
-import ./names { capitalized, is_or_are, it_or_them, with_article }
+import ./names { it_or_them, with_article }
 import ./prose
 import ./story { Story }
 import ./week { ThingId }

@@ -1,13 +1,13 @@
 import random
-import ./game { Game }
 import ./forms { Recipe }
+import ./game { Game }
 import ./meddler { meddled }
 import ./party { Seed }
 import ./playing {
   answer_to, check_does_nothing, check_same, play, played, reply_to, text_of, two_gifts,
 }
 import ./samples { gift_needles, sample_story, sticks, story_of, week_of, wool }
-import ./walkthrough { prepare }
+import ./walkthrough { Walkthrough, prepare }
 import ./wording { dressed, making_verbs, visit_first }
 
 // ---- Which thing ----
@@ -238,7 +238,7 @@ fn would_use(game: Game, thing: ThingId, form: Form, command: Str) -> Text {
 }
 
 test "a recipe with a tool can be typed just as “how” words it" (seed: u32) {
-  walkthrough.Walkthrough { game: start, commands } = prepare(seed)
+  Walkthrough { game: start, commands } = prepare(seed)
   var game = copy start
   for step in commands {
     if step.cut(' ') is (verb, some(object)) and making_verbs.has(verb) {
@@ -255,7 +255,7 @@ test "a recipe with a tool can be typed just as “how” words it" (seed: u32) 
 
 test "a recipe uses the things that are named for it, or none" (seed: u32, luck: u32) {
   var rng = random.new(luck)
-  walkthrough.Walkthrough { game: start, commands } = prepare(seed)
+  Walkthrough { game: start, commands } = prepare(seed)
   var game = copy start
   for step in commands {
     things = copy game.story.week.things

@@ -1,7 +1,7 @@
 // Tells the player why an act was refused.
 import ./history { Obstacle, Stage }
 import ./memory { Memory }
-import ./names { capitalized, is_or_are, it_or_them, with_article }
+import ./names { capitalized, is_or_are, with_article }
 import ./passage { Passage }
 import ./planner
 import ./prose
