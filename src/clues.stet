@@ -127,7 +127,7 @@ pub fn settles(evenings: [Evening], clues: [Clue], at: Size) -> Bool {
 }
 
 // Whether the clues are all true, and together leave each memory just one evening.
-pub fn solve(evenings: [Evening], clues: [Clue]) -> Bool {
+pub fn settles_all(evenings: [Evening], clues: [Clue]) -> Bool {
   claim result == have_one_solution(evenings, clues)
 
   not evenings.is_empty()

@@ -12,14 +12,17 @@ test "the scarf's evening is known, and one clue may not be enough for another" 
 
 test "a clue also tells of the memory that it's compared with" {
   said = [clue(1, :later_than(0)), clue(1, :earlier_than(2))]
-  expect settles(truth, said, 2) and solve(truth, said)
+  expect settles(truth, said, 2) and settles_all(truth, said)
 }
 
-test "clues solve nothing if they're false, or about no memory, or leave an evening open" {
+test "clues don't settle the week if they're false, or about no memory, or leave an evening open" {
   said: List<Clue> = [clue(1, :later_than(0)), clue(1, :earlier_than(2))]
   wrong = each(clue(2, :same_as(0)), clue(2, :earlier_than(2)), clue(3, :not_on(:monday)))
-  expect not solve(truth, said + [wrong]) and not solve(truth, said + [clue(1, :same_as(3))])
-  expect not solve(truth, said[..1]) and not solve([], []) and not solve([:saturday], [])
+  expect not settles_all(truth, said + [wrong])
+    and not settles_all(truth, said + [clue(1, :same_as(3))])
+  expect not settles_all(truth, said[..1])
+    and not settles_all([], [])
+    and not settles_all([:saturday], [])
 }
 
 type Position = Size where it < 6
@@ -41,5 +44,5 @@ test "a memory is settled just when every way that fits the clues agrees on it" 
     .filter(each => not rules_out(each, evenings))
   found = ways(evenings[0], evenings.size, said)
   for at in 0..evenings.size { expect settles(evenings, said, at) == agree_on(found, at) }
-  expect solve(evenings, said) == (found == [evenings])
+  expect settles_all(evenings, said) == (found == [evenings])
 }

@@ -79,7 +79,7 @@ fn parse_standing_still(words: [Text]) -> Command? {
     "ask" | "talk" => fail Advice { text: "Name a guest, as in “ask Ada”." }
     "look" | "l" if rest is [] | ["around"] => :look
     "look" | "l" | "examine" | "x" | "how" | "use" => :examine(topic(words))
-    "history" | "trace" => :history(object_of("trace", rest))
+    "history" | "trace" => :history(parse_name("trace", rest))
     "pencil" => parse_pencil(rest) else fail Advice { text: how_to_pencil }
     "inventory" | "i" | "pockets" => :inventory
     "hint" => :hint
@@ -107,8 +107,8 @@ table action_named(word: Str) -> Action? {
 
 fn parse_action(action: Action, words: [Text]) -> Command {
   match action {
-    :taking => taking(target_of(words[0], words[1..]))
-    :making(some(:pick)) if words.has("up") => taking(target_of("pick up", words[1..]))
+    :taking => taking(parse_target(words[0], words[1..]))
+    :making(some(:pick)) if words.has("up") => taking(parse_target("pick up", words[1..]))
     :dropping => parse_dropping(words)
     :giving => parse_giving(words)
     :making(verb) => parse_making(verb, words)
@@ -123,7 +123,7 @@ fn check_is_for_tonight(words: [Text], all_words: [Text]) {
   }
 }
 
-fn evening_named(word: Str) -> Evening? {
+fn parse_evening(word: Str) -> Evening? {
   if word == "party" { return :saturday }
   Evening.all.first_where(evening => word.size >= 3 and evening.name.starts_with(word))
 }
@@ -144,14 +144,14 @@ fn names_an_evening(words: [Text]) -> Bool {
 
   words[..end].any(word => {
     singular = word.trim_suffix("s")
-    evening_named(singular) is not none or other_times.has(singular)
+    parse_evening(singular) is not none or other_times.has(singular)
   })
 }
 
 fn guests_named(words: [Text]) -> List<Guest> { words.filter_map(word => Guest.from_name(word)) }
 
 fn destination_named(word: Str) -> Command? {
-  if evening_named(word) is some(evening) { return :travel(evening) }
+  if parse_evening(word) is some(evening) { return :travel(evening) }
   :walk(try Room.from_name(word))
 }
 
@@ -175,7 +175,7 @@ fn parse_going(words: [Text]) -> Command {
 
 // The words of an object's name, without the "up" of "pick up" or the "down" of "put down". Whose
 // it is comes first, since a reply may repeat the name.
-fn object_of(verb: Str, words: [Text]) -> Words {
+fn parse_name(verb: Str, words: [Text]) -> Words {
   name = words.filter(word => word[..] is not "up" | "down")
   if name.is_empty() { fail Advice { text: "What do you want to {verb}?" } }
   name.sorted_by(word => not word.ends_with("'s"))
@@ -192,15 +192,15 @@ fn check_not_just_a_guest(verb: Str, name: [Text]) {
 fn mentions_guest(word: Str) -> Bool { is_guest(word.trim_suffix("s").trim_suffix("'")) }
 
 // The name of what's to be moved, given or changed.
-fn target_of(verb: Str, words: [Text]) -> Words {
-  name = object_of(verb, words)
+fn parse_target(verb: Str, words: [Text]) -> Words {
+  name = parse_name(verb, words)
   check_not_just_a_guest(verb, name)
   name
 }
 
 fn parse_making(verb: Verb?, words: [Text]) -> Command {
-  at = words.find("with") else return :make(verb, target_of(words[0], words[1..]), [])
-  :make(verb, target_of(words[0], words[1..at]), words[at + 1..])
+  at = words.find("with") else return :make(verb, parse_target(words[0], words[1..]), [])
+  :make(verb, parse_target(words[0], words[1..at]), words[at + 1..])
 }
 
 fn means_all(name: Words) -> Bool { name is ["all" | "everything"] }
@@ -214,13 +214,13 @@ fn dropping(take name: Words, room: Room?) -> Command {
 }
 
 fn parse_dropping(words: [Text]) -> Command {
-  at = words.find("in") else return dropping(target_of(words[0], words[1..]), none)
+  at = words.find("in") else return dropping(parse_target(words[0], words[1..]), none)
   room = Room.from_name(words[words.size - 1]) else fail Advice { text: "In which room?" }
   if words[at..].any(word => Room.from_name(word) is some(other) and other != room) {
     fail Advice { text: "Name just one thing, and one room to leave it in." }
   }
 
-  dropping(target_of(words[0], words[1..at]), room)
+  dropping(parse_target(words[0], words[1..at]), room)
 }
 
 const to_whom = "To whom? Say “give” with a thing and one guest's name."
@@ -232,7 +232,7 @@ fn parse_giving(words: [Text]) -> Command {
   // In "give Ada to the scarf", Ada is where the thing should be.
   if words.find("to") is some(to) { check_not_just_a_guest(words[0], words[1..to]) }
   rest = (words[1..at] + words[at + 1..]).filter(word => word[..] is not "to" | "back")
-  name = target_of(words[0], rest)
+  name = parse_target(words[0], rest)
   [guest] = guests_named(words) else fail Advice { text: to_whom }
   if means_all(name) { fail Advice { text: "Give one thing at a time." } }
   :give(name, guest)
@@ -244,7 +244,7 @@ fn parse_pencil(words: [Text]) -> Command? {
   number = try (try words.first()).to_int()
   match words[1..] {
     [] => :pencil(number, none)
-    [day] => :pencil(number, try evening_named(day))
+    [day] => :pencil(number, try parse_evening(day))
     else => none
   }
 }
@@ -260,7 +260,7 @@ fn topic(question: [Text]) -> Words {
   }
 
   words = question[start..].filter(word => word[..] is not "at" | "to" | "do" | "i" | "make")
-  name = object_of("look into", words)
+  name = parse_name("look into", words)
 
   // A verb with no other word is itself the name, as in "look at the fire".
   if name.all(word => is_verb(word)) { name } else { name.filter(word => not is_verb(word)) }

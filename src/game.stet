@@ -89,7 +89,7 @@ pub fn Game.new(take story: Story) -> Game {
   var game = Game { story }
   game.say(:heading, "Guests From Next Week")
   game.say(:narrator, opening)
-  game.answer_door()
+  game.welcome_next_guest()
   game.say(:aside, first_advice)
   if game.story.is_hazy() { game.say(:aside, hazy_advice) }
   game
@@ -110,7 +110,7 @@ pub fn Game.enter(edit self, line: Str) {
 
   // You leave or answer the door only by asking to, and a line that's unclear does nothing.
   claim @has_quit == (old @has_quit or command.parse(line) returns :quit)
-  claim if Game.answer_door called { command.parse(line) returns :answer_door }
+  claim if Game.welcome_next_guest called { command.parse(line) returns :answer_door }
   claim if command.parse(line) fails _ {
     @has_only_spoken_since(old self)
       and @story.arrived == old @story.arrived
@@ -159,7 +159,7 @@ fn Game.obey(edit self, order: Command) {
     :drop_all(room) => @drop_all(room else @room)
     :give(words, guest) => @give(@viewpoint().thing_within_reach(words), guest)
     :make(verb, words, means) => @make(@viewpoint().job(verb, words, means))
-    :answer_door => @greet()
+    :answer_door => @answer_door()
     :examine(words) => for thing in @viewpoint().things_asked_about(words) {
       @say(:narrator, journal.prospects(@story, thing, @evening).join("\n"))
     }
@@ -199,7 +199,8 @@ fn Game.look(edit self) {
   @say(:narrator, "{@room.description}{seen}{company}")
 }
 
-fn Game.greet(edit self) {
+// The “answer” command.
+fn Game.answer_door(edit self) {
   claim @refusals() == (old self).refusals()
 
   if @story.at_the_door() is none { fail Advice { text: "Everyone has arrived." } }
@@ -209,12 +210,13 @@ fn Game.greet(edit self) {
   }
 
   @room = :parlour
-  @answer_door()
+  @welcome_next_guest()
 }
 
-fn Game.answer_door(edit self) {
+// The story also opens with this, for the first guest.
+fn Game.welcome_next_guest(edit self) {
   guest = @story.at_the_door() else return
-  @story.answer_door()
+  @story.admit_next_guest()
   @introduce(guest)
 }
 
@@ -280,7 +282,7 @@ fn Game.pencil(edit self, number: Int, guess: Evening?) {
     fail Advice { text: "Memory {number} has already come true." }
   }
 
-  if @story.named_evening(memory) is some(named) {
+  if @story.stated_evening(memory) is some(named) {
     fail Advice { text: "There's no need to guess: {memory.guest.title} said {named.title}." }
   }
 
@@ -315,7 +317,7 @@ pub fn Game.filed_under(self, memory: Memory) -> Evening? {
     }
 
   if memory.is_true(@story.week) { return memory.evening }
-  @story.named_evening(memory) else @guess_for(memory)
+  @story.stated_evening(memory) else @guess_for(memory)
 }
 
 pub fn Game.position(self) -> Position { Position { evening: @evening, room: @room } }

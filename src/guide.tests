@@ -8,7 +8,7 @@ const at_the_party = Position { evening: :saturday, room: :parlour }
 
 test "a hint sends you to the door for a tool that hasn't been brought yet" {
   var story = sample_story()
-  story.answer_door()
+  story.admit_next_guest()
   expect next_act(story) == make(:saturday, wool, :scarf)
   expect hint(story, at_the_party) == "answer"
 }

@@ -76,6 +76,6 @@ fn is_good_puzzle(evenings: [Evening], drafted: [Clue]) -> Bool {
 
   comparisons * 2 >= drafted.size
     and hard >= 2
-    and clues.solve(evenings, drafted)
-    and not drafted.any(spare => clues.solve(evenings, drafted.filter(clue => clue != spare)))
+    and clues.settles_all(evenings, drafted)
+    and not drafted.any(spare => clues.settles_all(evenings, drafted.filter(clue => clue != spare)))
 }

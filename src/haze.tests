@@ -1,6 +1,6 @@
 import ./deduction { later_evenings, rules_out, ways }
 
-fn evenings_of(seed: Seed) -> List<Evening> {
+fn party_evenings(seed: Seed) -> List<Evening> {
   party.generate(seed).memories.map(memory => memory.evening)
 }
 
@@ -32,14 +32,14 @@ fn check_puzzle(evenings: List<Evening>, said: [Clue]) {
 }
 
 test "a party's clues fit its evenings alone, with none spare, and make a puzzle" (seed: Seed) {
-  evenings = evenings_of(seed)
+  evenings = party_evenings(seed)
   expect 7 <= evenings.size <= 11
   check_puzzle(evenings, clues_for(seed, evenings))
 }
 
 test "so do those of a party whose memories are all of one evening" {
   seed = Seed(each(34103, 4549, 37553))
-  evenings = evenings_of(seed)
+  evenings = party_evenings(seed)
   expect Set.of(evenings).size == 1
   check_puzzle(evenings, clues_for(seed, evenings))
 }
@@ -54,12 +54,12 @@ test "clues are found however seven to eleven memories are spread over the week"
         + List.filled(mondays, Evening.monday)
         + List.filled(others - mondays - fridays, Evening.wednesday)
         + List.filled(fridays, Evening.friday)
-      expect clues.solve(evenings, clues_for(0, evenings))
+      expect clues.settles_all(evenings, clues_for(0, evenings))
     }
   }
 }
 
 test "a party's number fixes its clues" {
-  expect clues_for(7, evenings_of(7)) == clues_for(7, evenings_of(7))
-  expect clues_for(7, evenings_of(7)) != clues_for(8, evenings_of(7))
+  expect clues_for(7, party_evenings(7)) == clues_for(7, party_evenings(7))
+  expect clues_for(7, party_evenings(7)) != clues_for(8, party_evenings(7))
 }

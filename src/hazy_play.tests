@@ -153,8 +153,8 @@ test "a hazy party judges an act as the plain one does, and lets in just the gue
   var plain = prepare(seed).game.story, hazy = prepare(seed, is_hazy: true).game.story
   var rng = random.new(luck)
   for _ in 0..rng.below(4) {
-    plain.answer_door()
-    hazy.answer_door()
+    plain.admit_next_guest()
+    hazy.admit_next_guest()
   }
 
   for _ in 0..12 {
@@ -172,7 +172,7 @@ test "a hazy party judges an act as the plain one does, and lets in just the gue
     while not outcome.quoted().is_empty()
         and not can_work_out(hazy, judged.arrived, outcome.quoted()) {
       expect judged.at_the_door() is not none
-      judged.answer_door()
+      judged.admit_next_guest()
     }
 
     expect tried.arrived == judged.arrived

@@ -56,7 +56,7 @@ pub fn life_story(story: Story, thing: ThingId) -> List<Text> {
   var to_come = about_it.filter(memory => not memory.is_true(story.week))
   if not story.is_hazy() { to_come.sort_by(memory => memory.evening.number()) }
   for memory in to_come {
-    day = if story.named_evening(memory) is some(evening) { ", on {evening.title}" } else { "" }
+    day = if story.stated_evening(memory) is some(evening) { ", on {evening.title}" } else { "" }
     lines.push("○ Still to come{day}: {prose.obligation(story, memory)}.")
   }
 

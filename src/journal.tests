@@ -3,7 +3,7 @@ import ./week { Act }
 
 fn after(start: Story, acts: [Act]) -> Story {
   var story = copy start
-  while story.at_the_door() is not none { story.answer_door() }
+  while story.at_the_door() is not none { story.admit_next_guest() }
   for act in acts { expect story.attempt(act) == :done }
   story
 }

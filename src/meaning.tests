@@ -15,7 +15,7 @@ import ./wording { dressed, making_verbs, visit_first }
 test "something that doesn't exist yet leads to its material" {
   var story = sample_story()
   expect subjects(story, ["scarf"]) == [wool]
-  while story.at_the_door() is not none { story.answer_door() }
+  while story.at_the_door() is not none { story.admit_next_guest() }
   expect subjects(story, ["needles"]) == [sticks, gift_needles]
 }
 

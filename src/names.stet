@@ -5,7 +5,8 @@ import ./house { Evening }
 import ./story { Story }
 import ./week { ThingId }
 
-// A thing's number goes by its form, whoever's it is and whether or not it's ripe.
+// A thing's number goes by its form, whoever's it is and whether or not it's ripe. “Canvas” is
+// the one singular noun that ends in “s”.
 pub fn is_plural(form: Form) -> Bool { form.noun.ends_with("s") and form != :canvas }
 
 pub fn it_or_them(form: Form) -> Str {

@@ -5,7 +5,7 @@ test "a party's script is allowed at every step, and only its last step ends the
 ) {
   party = generate(seed)
   var story = story_of(party.week, party.memories)
-  while story.at_the_door() is not none { story.answer_door() }
+  while story.at_the_door() is not none { story.admit_next_guest() }
   for act in party.script {
     expect not story.is_happy()
     expect story.attempt(act) == :done
@@ -17,7 +17,7 @@ test "a party's script is allowed at every step, and only its last step ends the
 test "the first guest speaks only of a scarf, which doesn't exist yet" (seed: Seed) {
   party = generate(seed)
   var story = story_of(party.week, party.memories)
-  story.answer_door()
+  story.admit_next_guest()
   expect story.heard() is [Memory { form: :scarf, fact: :received, .. }]
   expect party.week.things.all(thing => thing.latest().form != :scarf)
 }

@@ -62,7 +62,7 @@ fn all_acts(week: Week) -> List<Act> {
 }
 
 // The plain way to tell: try every act, in every order.
-fn search_finds_a_way(start: Week, memories: [Memory]) -> Bool {
+fn finds_way_trying_every_order(start: Week, memories: [Memory]) -> Bool {
   var seen = Set.of([start]), pending: List<Week> = [start]
   while pending.pop() is some(week) {
     if memories.all(each => each.is_true(week)) { return true }
@@ -117,9 +117,9 @@ fn Puzzle.set_up(self, evenings: [Evening; 3]) -> (Week, List<Memory>) {
 
 // This also checks the quicker search, which judges whole parties in story.tests.
 fn check_against_searches(week: Week, memories: [Memory]) {
-  has_a_way = search_finds_a_way(week, memories)
+  has_a_way = finds_way_trying_every_order(week, memories)
   expect can_come_true(week, memories) == has_a_way
-  expect search.finds_a_way(week, memories) == has_a_way
+  expect search.finds_way_object_by_object(week, memories) == has_a_way
 }
 
 test "the planner gives up only when a full search does" (

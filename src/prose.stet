@@ -42,7 +42,7 @@ table remark(form: Form) -> Str {
   else           => "I won't forget it."
 }
 
-fn object_of(story: Story, thing: ThingId, form: Form) -> Text {
+fn recipe_object(story: Story, thing: ThingId, form: Form) -> Text {
   with_article(story, thing, form.object_noun())
 }
 
@@ -52,7 +52,7 @@ pub fn past_deed(story: Story, thing: ThingId, stage: Stage) -> Text {
     :give(guest) => "gave {with_article(story, thing, stage.form.noun)} to {guest.title}"
     :make(form) => {
       tool = if form.tool() is some(used) { " with the {used.noun}" } else { "" }
-      "{form.recipe().verb.past} {object_of(story, thing, form)}{tool}"
+      "{form.recipe().verb.past} {recipe_object(story, thing, form)}{tool}"
     }
   }
 }
@@ -67,7 +67,7 @@ pub fn no_tool(tool: Form, evening: Evening) -> Text {
 pub fn quote(story: Story, memory: Memory) -> Text {
   name = with_article(story, memory.thing, memory.form.noun)
   it = it_or_them(memory.form)
-  day = if story.named_evening(memory) is some(evening) {
+  day = if story.stated_evening(memory) is some(evening) {
     "on {evening.title}"
   } else {
     "one evening"
@@ -78,7 +78,7 @@ pub fn quote(story: Story, memory: Memory) -> Text {
       "Thanks for lending me {name} {day}. I'll try to have {it} back by last week."
     :received => "Thank you for {name}! You gave {it} to me {day}. {remark(memory.form)}"
     :brought(_) => "I've brought you {name}. You made {it} yourself, and handed {it} to me {day} so that I'd have something to bring."
-    :watched => "I was there {day} when you {memory.form.recipe().verb.past} {object_of(story, memory.thing, memory.form)}. {remark(memory.form)}"
+    :watched => "I was there {day} when you {memory.form.recipe().verb.past} {recipe_object(story, memory.thing, memory.form)}. {remark(memory.form)}"
     :found(room) =>
       "{capitalized(day)} I came across {name} in the {room.name}. {remark(memory.form)}"
   }
@@ -110,7 +110,7 @@ fn event(story: Story, at: Size, speaker: Guest) -> Text {
     :received if memory.form.kind == :tool => "you lent {name} to {them}"
     :received => "you gave {name} to {them}"
     :brought(_) => "you gave the new {memory.form.noun} to {them}"
-    :watched => "{they} saw you {memory.form.recipe().verb.name} {object_of(story, memory.thing, memory.form)}"
+    :watched => "{they} saw you {memory.form.recipe().verb.name} {recipe_object(story, memory.thing, memory.form)}"
     :found(room) => "{they} came across {name} in the {room.name}"
   }
 }
@@ -123,8 +123,7 @@ pub fn obligation(story: Story, memory: Memory) -> Text {
     :received if memory.form.kind == :tool => "Lend {guest} {name}"
     :received => "Give {guest} {name}"
     :brought(_) => "Give {guest} the new {memory.form.noun}"
-    :watched =>
-      "{capitalized(memory.form.recipe().verb.name)} {object_of(story, memory.thing, memory.form)}"
+    :watched => "{capitalized(memory.form.recipe().verb.name)} {recipe_object(story, memory.thing, memory.form)}"
     :found(room) if memory.form.kind != :fixture => "Leave {name} in the {room.name}"
     :found(room) => "Have {name} in the {room.name}"
   }

@@ -12,7 +12,7 @@ import ./samples {
 // Why the last of these acts is refused, a passage to a line.
 fn refusal_of(acts: [Act], start: Story = sample_story()) -> Text {
   var story = copy start
-  while story.at_the_door() is not none { story.answer_door() }
+  while story.at_the_door() is not none { story.admit_next_guest() }
   for act in acts[..acts.size - 1] { expect story.attempt(act) == :done }
   act = acts[acts.size - 1]
   outcome = story.attempt(act)
@@ -136,7 +136,7 @@ test "the reason for a refusal is true of what was tried and of what's quoted" (
   rehearsed = party.generate(seed)
   var story = story_of(rehearsed.week, rehearsed.memories)
   var rng = random.new(luck)
-  for _ in 0..rng.below(6) { story.answer_door() }
+  for _ in 0..rng.below(6) { story.admit_next_guest() }
 
   // The gift tool hides most of what can go wrong with making its younger self.
   gift_tool = story.week.ids().first_where(thing => story.origin_of(thing) is not none)

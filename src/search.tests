@@ -91,7 +91,7 @@ fn Future.is_equipped_by(self, tools: [Future]) -> Bool {
   true
 }
 
-pub fn finds_a_way(start: Week, memories: [Memory]) -> Bool {
+pub fn finds_way_object_by_object(start: Week, memories: [Memory]) -> Bool {
   var toolboxes: List<List<Future>> = [[]], others = List<List<Future>>()
   for thing, life in start.things {
     options = futures(life, memories.filter(memory => memory.thing == thing))

@@ -54,7 +54,7 @@ pub fn Story.new(
       and (told.is_empty() or clues.have_one_solution(evenings_of(memories), told)))
 
   if not planner.can_come_true(week, memories) { return none }
-  if not told.is_empty() and not clues.solve(evenings_of(memories), told) { return none }
+  if not told.is_empty() and not clues.settles_all(evenings_of(memories), told) { return none }
   Story { week, memories, clues: told }
 }
 
@@ -66,7 +66,7 @@ pub fn Story.clues_of(self, memory: Memory) -> List<Clue> {
 }
 
 // The memory's evening, if its guest names it.
-pub fn Story.named_evening(self, memory: Memory) -> Evening? {
+pub fn Story.stated_evening(self, memory: Memory) -> Evening? {
   if @clues_of(memory).is_empty() { memory.evening } else { none }
 }
 
@@ -124,7 +124,7 @@ fn Story.unheard(self) -> List<Memory> {
 
 pub fn Story.at_the_door(self) -> Guest? { @unheard().first()?.guest }
 
-pub fn Story.answer_door(edit self) {
+pub fn Story.admit_next_guest(edit self) {
   if @at_the_door() is some(guest) { @arrived.push(guest) }
 }
 
@@ -162,7 +162,7 @@ pub fn Story.left_on(self, evening: Evening) -> Size {
   // The player isn't sent to an evening for nothing, or by a memory that they have to work out.
   claim if result > 0 {
     any memory in @heard() {
-      @named_evening(memory) == evening and not @is_fulfilled(memory)
+      @stated_evening(memory) == evening and not @is_fulfilled(memory)
     }
   }
 
@@ -171,7 +171,7 @@ pub fn Story.left_on(self, evening: Evening) -> Size {
     if result == 0 and not @is_hazy() and memory.evening == evening { memory.is_true(@week) }
   }
 
-  @heard().count(memory => @named_evening(memory) == evening and not memory.is_true(@week))
+  @heard().count(memory => @stated_evening(memory) == evening and not memory.is_true(@week))
 }
 
 pub fn Story.is_happy(self) -> Bool {

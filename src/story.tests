@@ -8,7 +8,7 @@ import ./samples {
 
 fn story_after(guests: Int, acts: [Act]) -> Story {
   var story = sample_story()
-  for _ in 0..guests { story.answer_door() }
+  for _ in 0..guests { story.admit_next_guest() }
   for act in acts { expect story.attempt(act) == :done }
   story
 }
@@ -94,12 +94,12 @@ fn check_outcome(before: Story, next: Week, outcome: Outcome) {
     before.memories.filter(memory => memory.is_true(before.week) and not memory.is_true(next))
   if outcome is :contradicts(quoted) and undone.is_empty() {
     // The quoted memories rule the act out, and none of them is quoted needlessly.
-    expect not search.finds_a_way(next, quoted)
+    expect not search.finds_way_object_by_object(next, quoted)
     for spared in quoted {
-      expect search.finds_a_way(next, quoted.filter(memory => memory != spared))
+      expect search.finds_way_object_by_object(next, quoted.filter(memory => memory != spared))
     }
   } else if undone.is_empty() {
-    expect outcome == :done and search.finds_a_way(next, before.memories)
+    expect outcome == :done and search.finds_way_object_by_object(next, before.memories)
   } else {
     expect outcome == :contradicts(undone)
   }
@@ -112,7 +112,7 @@ test "in a whole party, an act is refused just when a search finds no way to fin
   rehearsed = party.generate(seed)
   var story = story_of(rehearsed.week, rehearsed.memories)
   var rng = random.new(luck)
-  for _ in 0..rng.below(6) { story.answer_door() }
+  for _ in 0..rng.below(6) { story.admit_next_guest() }
   for _ in 0..60 {
     act = random_act(story, edit rng)
     next = story.week.after(act) catch _ { continue }
