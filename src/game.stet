@@ -9,11 +9,11 @@ import ./meaning { Job, Viewpoint }
 import ./memory { Memory }
 import ./names { series }
 import ./passage { Passage, Voice }
+import ./progress { Tally, the_end }
 import ./prose
 import ./refusal
 import ./story { Story }
 import ./week { Act, Change, ThingId }
-import ./progress { Tally, the_end }
 
 pub type Game {
   pub readonly story: Story,
@@ -199,146 +199,6 @@ fn Game.look(edit self) {
   @say(:narrator, "{@room.description}{seen}{company}")
 }
 
-// The “answer” command.
-fn Game.answer_door(edit self) {
-  claim @refusals() == (old self).refusals()
-
-  if @story.at_the_door() is none { fail Advice { text: "Everyone has arrived." } }
-  if @evening != :saturday {
-    @evening = :saturday
-    @say(:narrator, "You hurry back to the party.")
-  }
-
-  @room = :parlour
-  @welcome_next_guest()
-}
-
-// The story also opens with this, for the first guest.
-fn Game.welcome_next_guest(edit self) {
-  guest = @story.at_the_door() else return
-  @story.admit_next_guest()
-  @introduce(guest)
-}
-
-fn Game.introduce(edit self, guest: Guest) {
-  claim @refusals() == (old self).refusals()
-
-  @say(:narrator, "{guest.title} {guest.entrance}.")
-  for memory in @story.memories.filter(each => each.guest == guest) {
-    @say(:guest, prose.quote(@story, memory))
-    if memory.fact is :brought(gift) {
-      @say(:narrator, "You pocket {names.name_on(@story, gift, :saturday)}.")
-    }
-  }
-}
-
-fn Game.ask(edit self, guest: Guest) {
-  _ = @room_of(guest)
-  if @evening != :saturday {
-    return @say(
-      :narrator,
-      "This is {@evening.title}'s {guest.title}, who hasn't been to your party yet and has no idea what you mean.",
-    )
-  }
-
-  @recall(@story.heard().filter(memory => memory.guest == guest))
-}
-
-fn Game.room_of(self, guest: Guest) -> Room {
-  Room.all.first_where(room => @story.guests_in(@evening, room).has(guest))
-    else fail Advice { text: "{guest.title} isn't in the house on {@evening.title}." }
-}
-
-fn Game.recall(edit self, take memories: List<Memory>) {
-  for memory in memories {
-    mark = if memory.is_true(@story.week) { "✓" } else { "○" }
-    number = if @story.number_of(memory) is some(heard_as) { "{heard_as}. " } else { "" }
-    @say(:guest, "{mark} {number}{prose.quote(@story, memory)}")
-  }
-}
-
-fn Game.tell_history(edit self, words: Words) {
-  for thing in Set.of(
-    @viewpoint().things_asked_about(words).map(each => journal.youngest_self(@story, each))
-  ) {
-    for line in journal.life_story(@story, thing) { @say(:narrator, line) }
-  }
-}
-
-fn Game.pencil(edit self, number: Int, guess: Evening?) {
-  // A guess changes nothing else in the game, and one that's turned down changes nothing at all.
-  claim identical(self, Game { ..old self, guesses: @guesses, transcript: @transcript })
-  claim if fails { identical(self, old self) }
-
-  if not @story.is_hazy() {
-    fail Advice {
-      text: "There's nothing to guess, as these guests name their evenings. Start with --hazy for some who don't.",
-    }
-  }
-
-  memory = @story.heard().first_where(each => @story.number_of(each) == number)
-    else fail Advice { text: "You haven't heard a memory {number}." }
-  if memory.is_true(@story.week) {
-    fail Advice { text: "Memory {number} has already come true." }
-  }
-
-  if @story.stated_evening(memory) is some(named) {
-    fail Advice { text: "There's no need to guess: {memory.guest.title} said {named.title}." }
-  }
-
-  match guess {
-    some(:saturday) => fail Advice {
-      text: "Saturday is the party. Guess Monday, Wednesday or Friday.",
-    }
-    some(evening) => {
-      @guesses[number] = evening
-      @say(:narrator, "You pencil in memory {number} for {evening.title}.")
-    }
-    none => {
-      _ = @guesses.swap_remove(number)
-      @say(:narrator, "You leave memory {number} under “Sometime”, with no guess.")
-    }
-  }
-}
-
-// What's pencilled in for the memory, until it comes true.
-pub fn Game.guess_for(self, memory: Memory) -> Evening? {
-  if memory.is_true(@story.week) { none } else { @guesses.get(try @story.number_of(memory)) }
-}
-
-// The evening that the side pane has the memory under, or none for “Sometime”.
-pub fn Game.filed_under(self, memory: Memory) -> Evening? {
-  // Until a memory with clues comes true, its place goes by the player's guess alone.
-  claim result
-    == if memory.is_true(@story.week) or @story.clues_of(memory).is_empty() {
-      memory.evening
-    } else {
-      if @story.number_of(memory) is some(number) { @guesses.get(number) } else { none }
-    }
-
-  if memory.is_true(@story.week) { return memory.evening }
-  @story.stated_evening(memory) else @guess_for(memory)
-}
-
-pub fn Game.position(self) -> Position { Position { evening: @evening, room: @room } }
-
-fn Game.viewpoint(self) -> Viewpoint { Viewpoint { story: @story, evening: @evening, room: @room } }
-
-fn Game.hint(self) -> Text {
-  next = guide.hint(@story, @position()) else return "There's nothing left to do but enjoy it."
-  act = guide.next_act(@story) else return "Someone is at the door. Type “{next}”."
-  goal = guide.final_command(@story, act)
-  if goal == next { return "Try “{goal}”." }
-  "On {act.evening.title} you could “{goal}”. First, “{next}”."
-}
-
-fn Game.name(self, thing: ThingId) -> Text { names.name_on(@story, thing, @evening) }
-
-fn Game.list(self, spot: Spot) -> Text? {
-  things = @story.things_at(@evening, spot)
-  if things.is_empty() { none } else { series(things.map(thing => @name(thing))) }
-}
-
 fn Game.pick_up(edit self, thing: ThingId) {
   @attempt(thing, :move(:pockets), @room, "You take {@name(thing)}.")
 }
@@ -413,4 +273,143 @@ fn Game.attempt(edit self, thing: ThingId, change: Change, room: Room, telling: 
   }
 
   @transcript.append(refusal.explain(@story, act, outcome))
+}
+
+// The “answer” command.
+fn Game.answer_door(edit self) {
+  claim @refusals() == (old self).refusals()
+
+  if @story.at_the_door() is none { fail Advice { text: "Everyone has arrived." } }
+  if @evening != :saturday {
+    @evening = :saturday
+    @say(:narrator, "You hurry back to the party.")
+  }
+
+  @room = :parlour
+  @welcome_next_guest()
+}
+
+// The story also opens with this, for the first guest.
+fn Game.welcome_next_guest(edit self) {
+  guest = @story.at_the_door() else return
+  @story.admit_next_guest()
+  @introduce(guest)
+}
+
+fn Game.introduce(edit self, guest: Guest) {
+  claim @refusals() == (old self).refusals()
+
+  @say(:narrator, "{guest.title} {guest.entrance}.")
+  for memory in @story.memories.filter(each => each.guest == guest) {
+    @say(:guest, prose.quote(@story, memory))
+    if memory.fact is :brought(gift) {
+      @say(:narrator, "You pocket {names.name_on(@story, gift, :saturday)}.")
+    }
+  }
+}
+
+fn Game.ask(edit self, guest: Guest) {
+  _ = @room_of(guest)
+  if @evening != :saturday {
+    return @say(
+      :narrator,
+      "This is {@evening.title}'s {guest.title}, who hasn't been to your party yet and has no idea what you mean.",
+    )
+  }
+
+  @recall(@story.heard().filter(memory => memory.guest == guest))
+}
+
+fn Game.recall(edit self, take memories: List<Memory>) {
+  for memory in memories {
+    mark = if memory.is_true(@story.week) { "✓" } else { "○" }
+    number = if @story.number_of(memory) is some(heard_as) { "{heard_as}. " } else { "" }
+    @say(:guest, "{mark} {number}{prose.quote(@story, memory)}")
+  }
+}
+
+fn Game.tell_history(edit self, words: Words) {
+  things = @viewpoint().things_asked_about(words)
+  for thing in Set.of(things.map(each => journal.youngest_self(@story, each))) {
+    for line in journal.life_story(@story, thing) { @say(:narrator, line) }
+  }
+}
+
+fn Game.pencil(edit self, number: Int, guess: Evening?) {
+  // A guess changes nothing else in the game, and one that's turned down changes nothing at all.
+  claim identical(self, Game { ..old self, guesses: @guesses, transcript: @transcript })
+  claim if fails { identical(self, old self) }
+
+  if not @story.is_hazy() {
+    fail Advice {
+      text: "There's nothing to guess, as these guests name their evenings. Start with --hazy for some who don't.",
+    }
+  }
+
+  memory = @story.heard().first_where(each => @story.number_of(each) == number)
+    else fail Advice { text: "You haven't heard a memory {number}." }
+  if memory.is_true(@story.week) {
+    fail Advice { text: "Memory {number} has already come true." }
+  }
+
+  if @story.stated_evening(memory) is some(named) {
+    fail Advice { text: "There's no need to guess: {memory.guest.title} said {named.title}." }
+  }
+
+  match guess {
+    some(:saturday) => fail Advice {
+      text: "Saturday is the party. Guess Monday, Wednesday or Friday.",
+    }
+    some(evening) => {
+      @guesses[number] = evening
+      @say(:narrator, "You pencil in memory {number} for {evening.title}.")
+    }
+    none => {
+      _ = @guesses.swap_remove(number)
+      @say(:narrator, "You leave memory {number} under “Sometime”, with no guess.")
+    }
+  }
+}
+
+// What's pencilled in for the memory, until it comes true.
+pub fn Game.guess_for(self, memory: Memory) -> Evening? {
+  if memory.is_true(@story.week) { none } else { @guesses.get(try @story.number_of(memory)) }
+}
+
+// The evening that the side pane has the memory under, or none for “Sometime”.
+pub fn Game.filed_under(self, memory: Memory) -> Evening? {
+  // Until a memory with clues comes true, its place goes by the player's guess alone.
+  claim result
+    == if memory.is_true(@story.week) or @story.clues_of(memory).is_empty() {
+      memory.evening
+    } else {
+      if @story.number_of(memory) is some(number) { @guesses.get(number) } else { none }
+    }
+
+  if memory.is_true(@story.week) { return memory.evening }
+  @story.stated_evening(memory) else @guess_for(memory)
+}
+
+fn Game.hint(self) -> Text {
+  next = guide.hint(@story, @position()) else return "There's nothing left to do but enjoy it."
+  act = guide.next_act(@story) else return "Someone is at the door. Type “{next}”."
+  goal = guide.final_command(@story, act)
+  if goal == next { return "Try “{goal}”." }
+  "On {act.evening.title} you could “{goal}”. First, “{next}”."
+}
+
+pub fn Game.position(self) -> Position { Position { evening: @evening, room: @room } }
+
+fn Game.viewpoint(self) -> Viewpoint { Viewpoint { story: @story, evening: @evening, room: @room } }
+
+fn Game.room_of(self, guest: Guest) -> Room {
+  Room.all.first_where(room => @story.guests_in(@evening, room).has(guest))
+    else fail Advice { text: "{guest.title} isn't in the house on {@evening.title}." }
+}
+
+fn Game.name(self, thing: ThingId) -> Text { names.name_on(@story, thing, @evening) }
+
+fn Game.list(self, spot: Spot) -> Text? {
+  things = @story.things_at(@evening, spot)
+  if things.is_empty() { none } else { series(things.map(thing => @name(thing))) }
 }
