@@ -63,8 +63,8 @@ None.
 ### How a line is read
 A line that “does nothing” changes no object, leaves you where and when you are, lets no guest in and
 isn't a slip.
-- Ctrl-C ends the program too. `quit` or `exit` with any other word does nothing, and says that “quit”
-  alone leaves, and that naming a room walks there.
+- `quit` or `exit` with any other word does nothing, and says that “quit” alone leaves, and that naming
+  a room walks there.
 - The door is answered by `answer` or `door` alone, or by `answer` or `open` with just “door”, “front
   door”, “bell” or “doorbell”. Any other line that begins with `answer`, `door`, `open` or `greet` does
   nothing, and says that “answer” lets the next guest in.

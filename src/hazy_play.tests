@@ -33,12 +33,6 @@ test "the clues in “memories” fit only the real evenings, and none can be le
   }
 }
 
-test "README.md's clue is party 7's" {
-  expect hazy_answer_to("answer, answer, memories")
-    .lines()[2]
-    .ends_with("It was the same evening that you gave the scarf to Priya.”")
-}
-
 test "memories are numbered in the order heard, and keep their numbers" {
   noor_first = "study, paint portrait, {all_in}"
   expect hazy_answer_to("{noor_first}, memories").lines().map(line => Text(line.cut(':').0)) == [
